@@ -1,0 +1,118 @@
+// Counts the tokens at each node, and decides which of them come to rest.
+
+import ./network { Role }
+
+// `capacity` is the number of tokens that may settle here. `resting` counts those that have settled
+// or been absorbed.
+internal data Place { capacity: Int, absorbs: Bool, resting: Int = 0, moving: Int = 0 }
+
+internal fn Place.has_room(self) -> Bool { @absorbs or @resting < @capacity }
+
+internal fn Place.has_filled(self) -> Bool { @capacity > 0 and @resting == @capacity }
+
+internal spec fn Place.tokens(self) -> Int { @resting + @moving }
+
+// A place is never over its capacity, and a token only moves on from one that has no room.
+spec fn Place.is_sound(self) -> Bool {
+  @capacity >= 0
+    and @resting >= 0
+    and @moving >= 0
+    and if @absorbs {
+      @capacity == 0 and @moving == 0
+    } else {
+      @resting <= @capacity and (@moving == 0 or @resting == @capacity)
+    }
+}
+
+internal spec fn Place.plays(self, role: Role) -> Bool {
+  match role {
+    :pass => @capacity == 0 and not @absorbs
+    :settle(room) => @capacity == room and not @absorbs
+    :absorb => @absorbs
+  }
+}
+
+internal type Census {
+  pub readonly places: List<Place>,
+  pub readonly settled: Int = 0,
+  pub readonly absorbed: Int = 0,
+  pub readonly moving: Int = 0,
+  pub readonly fill_order: List<Int> = [],
+}
+  claim every place in @places { place.is_sound() }
+  claim @settled == @places.sum(place => if place.absorbs { 0 } else { place.resting })
+  claim @absorbed == @places.sum(place => if place.absorbs { place.resting } else { 0 })
+  claim @moving == @places.sum(place => place.moving)
+  claim every node in @fill_order { 0 <= node < @places.size }
+  claim every node, place in @places { @fill_order.count_of(node) == Int(place.has_filled()) }
+
+internal fn Census.new(roles: [Role]) -> Census {
+  proved require every role in roles {
+    if role is :settle(room) { room >= 0 }
+  }
+
+  claim result.places.size == roles.size and result.total() == 0
+  claim every node, place in result.places { place.plays(roles[node]) and place.tokens() == 0 }
+
+  places = roles.map(role => match role {
+    :pass => Place { capacity: 0, absorbs: false }
+    :settle(room) => Place { capacity: room, absorbs: false }
+    :absorb => Place { capacity: 0, absorbs: true }
+  })
+
+  Census { places }
+}
+
+// Puts tokens on a node. As many as it has room for come to rest there.
+internal inline fn Census.add(edit self, node: Int, count: Int) {
+  proved require 0 <= node < @places.size and count >= 0
+  claim @has_gained(old self, node, count)
+
+  // A place joins the end of the fill order at the moment that it fills.
+  claim if @places[node].has_filled() and not (old @places)[node].has_filled() {
+    @fill_order == old @fill_order + [node]
+  } else {
+    @fill_order == old @fill_order
+  }
+
+  edit place = @places[node]
+  if place.absorbs {
+    place.resting += count
+    @absorbed += count
+  } else if place.resting == place.capacity {
+    place.moving += count
+    @moving += count
+  } else {
+    staying = min(count, place.capacity - place.resting)
+    place.resting += staying
+    @settled += staying
+    place.moving += count - staying
+    @moving += count - staying
+    if place.resting == place.capacity { @fill_order.push(node) }
+  }
+}
+
+// Takes moving tokens off a node.
+internal inline fn Census.remove(edit self, node: Int, count: Int) {
+  proved require 0 <= node < @places.size and 0 <= count <= @places[node].moving
+  claim @has_gained(old self, node, -count)
+  claim @fill_order == old @fill_order
+
+  @places[node].moving -= count
+  @moving -= count
+}
+
+internal spec fn Census.total(self) -> Int { @settled + @absorbed + @moving }
+
+// Whether this is `before` with `count` more tokens on one node.
+internal spec fn Census.has_gained(self, before: Census, node: Int, count: Int) -> Bool {
+  @has_places_of(before) and @total() == before.total() + count and every at, place in @places {
+    place.tokens() == before.places[at].tokens() + if at == node { count } else { 0 }
+  }
+}
+
+internal spec fn Census.has_places_of(self, other: Census) -> Bool {
+  @places.size == other.places.size and every at, place in @places {
+    place.capacity == other.places[at].capacity and place.absorbs == other.places[at].absorbs
+  }
+}
