@@ -1,0 +1,95 @@
+// The rule for a single node: it uses its exits in turn.
+
+// Where a rotor points after `count` more tokens have left.
+internal spec fn turned(degree: Int, rotor: Int, count: Int) -> Int {
+  claim if degree > 0 { 0 <= result < degree }
+
+  if degree > 0 { (rotor + count).floor_mod(degree) } else { 0 }
+}
+
+// How many of the next `count` tokens go to the node `to`, when they leave one at a time. The
+// package's claims are all measured against this definition.
+internal spec fn sent(exits: [u32], rotor: Int, count: Int, to: Int) -> Int {
+  claim 0 <= result <= max(count, 0)
+
+  if count <= 0 or exits.is_empty() { return 0 }
+  sent(exits, rotor, count - 1, to) + Int(exits[turned(exits.size, rotor, count - 1)] == to)
+}
+
+internal inline fn next(degree: Int, rotor: Int) -> Int {
+  if rotor + 1 == degree { 0 } else { rotor + 1 }
+}
+
+// Works out `sent` without taking every turn.
+internal fn share(exits: [u32], rotor: Int, count: Int, to: Int) -> Int {
+  proved require exits.is_empty() or 0 <= rotor < exits.size
+  proved require count >= 0
+  claim result == sent(exits, rotor, count, to)
+
+  if exits.is_empty() { return 0 }
+
+  laps = count / exits.size
+  extra = count % exits.size
+  var total = 0, at = rotor
+  for turn in 0..exits.size {
+    invariant at == turned(exits.size, rotor, turn)
+    invariant total
+      == laps * sent(exits, rotor, turn, to) + sent(exits, rotor, min(turn, extra), to)
+
+    if exits[at] == to { total += laps + Int(turn < extra) }
+    proof one_more_turn(exits.size, rotor, turn)
+    at = next(exits.size, at)
+  }
+
+  proof whole_laps(exits, rotor, laps, extra, to)
+  total
+}
+
+internal proof fn one_more_turn(degree: Int, rotor: Int, count: Int) {
+  require degree > 0
+
+  spec at = turned(degree, rotor, count)
+  claim turned(degree, rotor, count + 1) == if at + 1 == degree { 0 } else { at + 1 }
+}
+
+// Sending some tokens and then some more is the same as sending them all.
+internal proof fn in_two_parts(exits: [u32], rotor: Int, first: Int, second: Int, to: Int) {
+  require first >= 0, second >= 0
+  decreases second
+
+  spec between = turned(exits.size, rotor, first)
+  claim sent(exits, rotor, first + second, to)
+    == sent(exits, rotor, first, to) + sent(exits, between, second, to)
+
+  if second > 0 and not exits.is_empty() {
+    in_two_parts(exits, rotor, first, second - 1, to)
+    turns_add_up(exits.size, rotor, first, second - 1)
+  }
+}
+
+internal proof fn turns_add_up(degree: Int, rotor: Int, first: Int, second: Int) {
+  require degree > 0, second >= 0
+  decreases second
+
+  spec between = turned(degree, rotor, first)
+  claim turned(degree, between, second) == turned(degree, rotor, first + second)
+
+  if second > 0 {
+    turns_add_up(degree, rotor, first, second - 1)
+    one_more_turn(degree, between, second - 1)
+    one_more_turn(degree, rotor, first + second - 1)
+  }
+}
+
+// Every lap of the rotor sends the same tokens the same way.
+internal proof fn whole_laps(exits: [u32], rotor: Int, laps: Int, extra: Int, to: Int) {
+  require 0 <= rotor < exits.size, laps >= 0, extra >= 0
+  decreases laps
+  claim sent(exits, rotor, laps * exits.size + extra, to)
+    == laps * sent(exits, rotor, exits.size, to) + sent(exits, rotor, extra, to)
+
+  if laps > 0 {
+    whole_laps(exits, rotor, laps - 1, extra, to)
+    in_two_parts(exits, rotor, exits.size, (laps - 1) * exits.size + extra, to)
+  }
+}
