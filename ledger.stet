@@ -1,0 +1,143 @@
+// The state of a simulation, and the only code that changes it. The claims on Ledger are the
+// package's rules, so they hold whichever moves the other modules choose to make.
+
+import ./census { Census }
+import ./network { Network }
+import ./rotor
+
+// The most tokens that can be released, and the most that can leave any one node. It keeps every
+// count within an Int.
+internal const max_count = 1_000_000_000_000_000_000
+
+internal type Ledger {
+  pub readonly network: Network,
+  pub readonly census: Census,
+  pub readonly released: Int,
+  pub readonly released_at: List<Int>,
+  pub readonly departures: List<Int>,
+  pub readonly rotors: List<u32>,
+}
+  claim @census.places.size == @network.node_count() and @rotors.size == @network.node_count()
+  claim @released_at.size == @network.node_count() and @departures.size == @network.node_count()
+  claim every node, place in @census.places { place.plays(@network.role(node)) }
+
+  // No token is lost or made up.
+  claim @census.total() == @released and @released == @released_at.sum()
+  claim 0 <= @released <= max_count and every count in @departures { 0 <= count <= max_count }
+
+  // No token passes a place that has room for it.
+  claim every node, count in @departures {
+    count == 0 or (not @census.places[node].has_room() and not @network.exits(node).is_empty())
+  }
+
+  // A rotor has turned once for each token that has left its node.
+  claim every node, at in @rotors {
+    at == rotor.turned(@network.exits(node).size, @network.first_rotor(node), @departures[node])
+  }
+
+  // The tokens that are at a node or have left it are those that were released or sent there.
+  claim every node, place in @census.places {
+    place.tokens() + @departures[node] == @released_at[node] + inflow(@network, @departures, node)
+  }
+
+// How many of the first `count` tokens to leave one node go to another.
+internal spec fn traffic(network: Network, from: Int, count: Int, to: Int) -> Int {
+  if not network.has(from) { return 0 }
+  rotor.sent(network.exits(from), network.first_rotor(from), count, to)
+}
+
+// How many tokens a node has been sent, once each node has sent its number in `departures`.
+internal spec fn inflow(network: Network, departures: [Int], to: Int) -> Int {
+  range_list(0, departures.size).sum(from => traffic(network, from, departures[from], to))
+}
+
+internal fn Ledger.new(take network: Network) -> Ledger {
+  claim result.network == old network and result.released == 0
+  claim every count in result.released_at { count == 0 }
+
+  size = network.node_count()
+  census = Census.new(List.filled_by(size, node => network.role(node)))
+  rotors = List.filled_by(size, node => u32(network.first_rotor(node)))
+  Ledger {
+    network,
+    census,
+    released: 0,
+    released_at: List.filled(size, 0),
+    departures: List.filled(size, 0),
+    rotors,
+  }
+}
+
+internal fn Ledger.release(edit self, node: Int, count: Int) {
+  require @network.has(node), 0 <= count <= max_count - @released
+  claim @network == old @network and @departures == old @departures
+  claim @released_at == (old @released_at).with_item_at(node, (old @released_at)[node] + count)
+
+  @census.add(node, count)
+  @released += count
+  @released_at[node] += count
+}
+
+// Moves one token along one link, and returns the node that it comes to.
+internal inline fn Ledger.step(edit self, from: Int) -> Int {
+  require @can_send(from, 1)
+  claim @has_sent(old self, from, 1)
+  claim result == @network.exits(from)[(old @rotors)[from]]
+
+  exits = @network.exits(from)
+  at = @rotors[from]
+  to = Int(exits[at])
+  proof one_more_turn(@network, @departures, from)
+  @rotors[from] = u32(rotor.next(exits.size, at))
+  @departures[from] += 1
+  @census.remove(from, 1)
+  @census.add(to, 1)
+  to
+}
+
+internal inline fn Ledger.can_send(self, from: Int, count: Int) -> Bool {
+  @network.has(from)
+    and not @network.exits(from).is_empty()
+    and 0 < count <= @census.places[from].moving
+    and count <= max_count - @departures[from]
+}
+
+// Whether this is `before` after `count` more tokens have left one node.
+internal spec fn Ledger.has_sent(self, before: Ledger, from: Int, count: Int) -> Bool {
+  @network == before.network
+    and @released_at == before.released_at
+    and @departures == before.departures.with_item_at(from, before.departures[from] + count)
+}
+
+proof fn one_more_turn(network: Network, departures: [Int], from: Int) {
+  require network.has(from), departures.size == network.node_count()
+  require departures[from] >= 0, not network.exits(from).is_empty()
+
+  spec exits = network.exits(from)
+  spec at = rotor.turned(exits.size, network.first_rotor(from), departures[from])
+  spec after = departures.with_item_at(from, departures[from] + 1)
+  claim rotor.turned(exits.size, network.first_rotor(from), departures[from] + 1)
+    == if at + 1 == exits.size { 0 } else { at + 1 }
+  claim every to in 0..departures.size {
+    inflow(network, after, to) == inflow(network, departures, to) + Int(exits[at] == to)
+  } by {
+    inflow_changes(network, departures, from, departures[from] + 1, to)
+  }
+
+  rotor.one_more_turn(exits.size, network.first_rotor(from), departures[from])
+}
+
+proof fn inflow_changes(network: Network, departures: [Int], from: Int, count: Int, to: Int) {
+  require 0 <= from < departures.size
+
+  spec after = departures.with_item_at(from, count)
+  claim inflow(network, after, to) - traffic(network, from, count, to)
+    == inflow(network, departures, to) - traffic(network, from, departures[from], to)
+
+  sum_differs_at(
+    range_list(0, departures.size),
+    from,
+    node => traffic(network, node, after[node], to),
+    node => traffic(network, node, departures[node], to),
+  )
+}
