@@ -70,8 +70,7 @@ internal fn Ledger.new(take network: Network) -> Ledger {
 
 internal fn Ledger.release(edit self, node: Int, count: Int) {
   require @network.has(node), 0 <= count <= max_count - @released
-  claim @network == old @network and @departures == old @departures
-  claim @released_at == (old @released_at).with_item_at(node, (old @released_at)[node] + count)
+  claim @has_released(old self, node, count) and @departures == old @departures
 
   @census.add(node, count)
   @released += count
@@ -100,6 +99,14 @@ internal inline fn Ledger.can_send(self, from: Int, count: Int) -> Bool {
     and not @network.exits(from).is_empty()
     and 0 < count <= @census.places[from].moving
     and count <= max_count - @departures[from]
+}
+
+// Whether this has had the same releases as `before`, and then `count` more tokens at one node.
+internal spec fn Ledger.has_released(self, before: Ledger, node: Int, count: Int) -> Bool {
+  @network == before.network
+    and @released == before.released + count
+    and @network.has(node)
+    and @released_at == before.released_at.with_item_at(node, before.released_at[node] + count)
 }
 
 // Whether this is `before` after `count` more tokens have left one node.

@@ -5,6 +5,7 @@ pub module
 import ./ledger { Ledger }
 import ./network
 import ./rotor
+import ./traps { Pockets }
 
 pub type Network = network.Network
 pub type Node = network.Node
@@ -33,20 +34,31 @@ MoveError is Shown {
   }
 }
 
+// How a token's walk ended, and at which node.
+pub type Outcome = settled(Int) | absorbed(Int) | trapped(Int)
+
+// Moving tokens at a node from which no resting place can be reached.
+pub data Trapped { node: Int, count: Int }
+
 // A network with tokens on it. The methods that read it panic if a node isn't in the network.
-pub type Router { ledger: Ledger }
+pub type Router { ledger: Ledger, pockets: Pockets }
 
 pub fn Router.new(take network: Network) -> Router {
   claim result.network() == old network and result.released() == 0
 
-  Router { ledger: Ledger.new(network) }
+  pockets = Pockets.new(network)
+  Router { ledger: Ledger.new(network), pockets }
 }
 
 // Puts new tokens on a source, which can be any node. Those that can rest there do so at once, and
 // the others wait to be moved.
 pub fn Router.release(edit self, source: Int, count: Int = 1) fails MoveError {
   claim succeeds == (@network().has(source) and 0 <= count <= max_count - (old self).released())
-  claim if fails { identical(self, old self) } else { @released() == (old self).released() + count }
+  claim if fails {
+    identical(self, old self)
+  } else {
+    @ledger.has_released(old @ledger, source, count)
+  }
 
   if not @network().has(source) { fail :no_such_node(source) }
   if count < 0 { fail :negative_count(count) }
@@ -62,6 +74,24 @@ pub fn Router.step(edit self, from: Int) -> Int fails MoveError {
 
   @check_send(from, 1)
   @ledger.step(from)
+}
+
+// Releases one token, and moves it until it rests or can only go round in circles.
+pub fn Router.launch(edit self, source: Int) -> Outcome fails MoveError {
+  claim @network() == (old self).network()
+  claim if succeeds { @ledger.has_released(old @ledger, source, 1) }
+
+  moving_before = @moving()
+  @release(source)
+
+  var at = source
+  while @moving() > moving_before {
+    if @pockets.is_full_at(at, @ledger.census.places) { return :trapped(at) }
+    if @departures(at) == max_count { fail :count_too_large }
+    at = @ledger.step(at)
+  }
+
+  if @network().role(at) == :absorb { :absorbed(at) } else { :settled(at) }
 }
 
 fn Router.check_send(self, from: Int, count: Int) fails MoveError {
@@ -84,7 +114,22 @@ pub fn Router.settled(self) -> Int { @ledger.census.settled }
 
 pub fn Router.absorbed(self) -> Int { @ledger.census.absorbed }
 
+// The tokens that haven't come to rest, including any that are trapped.
 pub fn Router.moving(self) -> Int { @ledger.census.moving }
+
+// The moving tokens that have no path to a sink or to a place with room, in order of their nodes.
+// It searches the whole network, unless no token is moving.
+pub fn Router.trapped(self) -> List<Trapped> {
+  if @moving() == 0 { return [] }
+
+  can_rest = traps.can_reach_rest(@network(), @ledger.census.places)
+  var found = List<Trapped>()
+  for node, place in @ledger.census.places {
+    if place.moving > 0 and not can_rest[node] { found.push(Trapped { node, count: place.moving }) }
+  }
+
+  found
+}
 
 // The tokens that have settled at a node, or that it has absorbed.
 pub fn Router.resting_at(self, node: Int) -> Int {

@@ -48,3 +48,44 @@ test "only a moving token that has an exit can be moved" {
   expect router.step(2) fails :no_such_node(2)
   expect router == before
 }
+
+test "a launched token says where it came to rest" {
+  var router = fork()
+  outcomes = List.filled_by(4, _ => router.launch(0))
+  expect outcomes == [:absorbed(2), :settled(1), :settled(1), :absorbed(2)]
+  expect router.moving() == 0 and router.trapped().is_empty()
+}
+
+test "a launch moves only its own token" {
+  var router = fork()
+  router.release(0, 5)
+  expect router.launch(0) == :absorbed(2) and router.moving_at(0) == 5
+}
+
+// Node 0 sends tokens in turn to a sink, a dead end, and a loop that has room for one.
+fn maze() -> Router {
+  Router.new(Network.new([
+    Node { exits: [1, 2, 3] },
+    Node { exits: [0], role: :absorb },
+    Node {},
+    Node { exits: [4] },
+    Node { exits: [3], role: :settle(1) },
+  ]))
+}
+
+test "tokens are trapped in a dead end, and in a loop once it's full" {
+  var router = maze()
+  outcomes = List.filled_by(6, _ => router.launch(0))
+  expect outcomes[..3] == [:absorbed(1), :trapped(2), :settled(4)]
+  expect outcomes[3..] == [:absorbed(1), :trapped(2), :trapped(3)]
+  expect router.trapped() == [Trapped { node: 2, count: 2 }, Trapped { node: 3, count: 1 }]
+  expect router.moving() == 3 and router.released() == 6
+}
+
+test "a token is reported as trapped as soon as its last chance has gone" {
+  var router = Router.new(Network.new([Node { exits: [1] }, Node { role: :settle(1) }]))
+  router.release(0, 2)
+  expect router.trapped().is_empty()
+  _ = router.step(0)
+  expect router.trapped() == [Trapped { node: 0, count: 1 }]
+}
