@@ -8,6 +8,9 @@ internal data Place { capacity: Int, absorbs: Bool, resting: Int = 0, moving: In
 
 internal fn Place.has_room(self) -> Bool { @absorbs or @resting < @capacity }
 
+// How many more tokens can settle here. It's not for a sink.
+internal fn Place.room(self) -> Int { @capacity - @resting }
+
 internal fn Place.has_filled(self) -> Bool { @capacity > 0 and @resting == @capacity }
 
 internal spec fn Place.tokens(self) -> Int { @resting + @moving }
@@ -83,7 +86,7 @@ internal inline fn Census.add(edit self, node: Int, count: Int) {
     place.moving += count
     @moving += count
   } else {
-    staying = min(count, place.capacity - place.resting)
+    staying = min(count, place.room())
     place.resting += staying
     @settled += staying
     place.moving += count - staying

@@ -101,6 +101,11 @@ internal inline fn Ledger.can_send(self, from: Int, count: Int) -> Bool {
     and count <= max_count - @departures[from]
 }
 
+// Whether two ledgers are for the same network, and have had as many tokens released at each node.
+internal spec fn Ledger.has_same_releases(self, other: Ledger) -> Bool {
+  @network == other.network and @released_at == other.released_at
+}
+
 // Whether this has had the same releases as `before`, and then `count` more tokens at one node.
 internal spec fn Ledger.has_released(self, before: Ledger, node: Int, count: Int) -> Bool {
   @network == before.network
@@ -111,8 +116,7 @@ internal spec fn Ledger.has_released(self, before: Ledger, node: Int, count: Int
 
 // Whether this is `before` after `count` more tokens have left one node.
 internal spec fn Ledger.has_sent(self, before: Ledger, from: Int, count: Int) -> Bool {
-  @network == before.network
-    and @released_at == before.released_at
+  @has_same_releases(before)
     and @departures == before.departures.with_item_at(from, before.departures[from] + count)
 }
 

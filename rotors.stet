@@ -3,6 +3,7 @@
 pub module
 
 import ./ledger { Ledger }
+import ./moves
 import ./network
 import ./rotor
 import ./traps { Pockets }
@@ -92,6 +93,21 @@ pub fn Router.launch(edit self, source: Int) -> Outcome fails MoveError {
   }
 
   if @network().role(at) == :absorb { :absorbed(at) } else { :settled(at) }
+}
+
+// Moves every token until it rests or is trapped. If a count would pass max_count, it fails, and
+// keeps the moves that it has made.
+pub fn Router.run(edit self) fails MoveError {
+  claim @ledger.has_same_releases(old @ledger)
+
+  // Tokens wait where they enter a pocket until all have come. Which of them get its room then
+  // doesn't depend on the order in which they came.
+  @move_all_but(@pockets.hold_all())
+  @move_all_but(@pockets.hold_surplus(@ledger.census.places))
+}
+
+fn Router.move_all_but(edit self, held: [Int]) fails MoveError {
+  moves.singly(edit @ledger, held) catch _ { fail :count_too_large }
 }
 
 fn Router.check_send(self, from: Int, count: Int) fails MoveError {

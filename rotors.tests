@@ -89,3 +89,32 @@ test "a token is reported as trapped as soon as its last chance has gone" {
   _ = router.step(0)
   expect router.trapped() == [Trapped { node: 0, count: 1 }]
 }
+
+test "a run ends when the tokens that are left are all trapped" {
+  var router = maze()
+  router.release(0, 30)
+  router.run()
+  expect (router.settled(), router.absorbed(), router.moving()) == (1, 10, 19)
+  expect router.trapped() == [Trapped { node: 2, count: 10 }, Trapped { node: 3, count: 9 }]
+}
+
+test "a pocket's room goes to the tokens at its lowest nodes" {
+  var router = Router.new(Network.new([
+    Node { exits: [1] },
+    Node { exits: [2] },
+    Node { exits: [0], role: :settle(3) },
+  ]))
+
+  router.release(1, 5)
+  router.release(0, 2)
+  router.run()
+  expect router.trapped() == [Trapped { node: 1, count: 4 }]
+}
+
+test "a pocket can have more room than an Int can count" {
+  huge = Node { exits: [0], role: :settle(Int.max_value()) }
+  var router = Router.new(Network.new([Node { exits: [1, 2] }, huge, huge]))
+  router.release(0, 5)
+  router.run()
+  expect router.resting_at(1) == 3 and router.resting_at(2) == 2 and router.fill_order().is_empty()
+}

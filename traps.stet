@@ -6,6 +6,7 @@
 
 import graph { Graph }
 import ./census { Place }
+import ./ledger { max_count }
 import ./network { Network }
 
 internal type Pockets {
@@ -43,7 +44,26 @@ fn links_of(network: Network) -> Graph {
   })
 }
 
-internal fn Pockets.has(self, node: Int) -> Bool { @pocket_of[node] is not none }
+// For each node, how many tokens to hold there so that none moves within a pocket.
+internal fn Pockets.hold_all(self) -> List<Int> {
+  @pocket_of.map(pocket => if pocket is none { 0 } else { max_count })
+}
+
+// For each node, how many of its moving tokens its pocket has no room for. The room goes first to
+// the tokens at the nodes with the lowest numbers.
+internal fn Pockets.hold_surplus(self, places: [Place]) -> List<Int> {
+  // Several places could together have more room than an Int can count.
+  var room = @unfilled.map(members => members.sum(node => i128(places[node].room())))
+  var held = List.filled(places.size, 0)
+  for node, place in places {
+    pocket = @pocket_of[node] else continue
+    admitted = Int(min(i128(place.moving), room[pocket]))
+    room[pocket] -= admitted
+    held[node] = place.moving - admitted
+  }
+
+  held
+}
 
 // Whether a node is in a pocket that has no room left. A full place never has room again, so each
 // is passed over only once, however often this is asked.
