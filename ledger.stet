@@ -86,12 +86,64 @@ internal inline fn Ledger.step(edit self, from: Int) -> Int {
   exits = @network.exits(from)
   at = @rotors[from]
   to = Int(exits[at])
-  proof one_more_turn(@network, @departures, from)
+  proof more_turns(@network, @departures, from, 1)
+  proof rotor.one_more_turn(exits.size, at, 0)
   @rotors[from] = u32(rotor.next(exits.size, at))
   @departures[from] += 1
   @census.remove(from, 1)
   @census.add(to, 1)
   to
+}
+
+// Moves `count` tokens along one link each, and takes at most one turn for each exit to do it.
+internal inline fn Ledger.send(edit self, from: Int, count: Int) {
+  require @can_send(from, count)
+  claim @has_sent(old self, from, count)
+
+  exits = @network.exits(from)
+  proof more_turns(@network, @departures, from, count)
+  @census.remove(from, count)
+  @rotors[from] = u32(deal(edit @census, exits, @rotors[from], count))
+  @departures[from] += count
+}
+
+// Deals tokens out to a node's exits, and returns where that leaves its rotor.
+inline fn deal(edit census: Census, exits: [u32], first: Int, count: Int) -> Int {
+  proved require 0 <= first < exits.size and count >= 0
+  proved require every to in exits { to < census.places.size }
+  claim result == rotor.turned(exits.size, first, count)
+  claim census.has_places_of(old census) and census.total() == (old census).total() + count
+  claim every to, place in census.places {
+    place.tokens() == (old census).places[to].tokens() + rotor.sent(exits, first, count, to)
+  }
+
+  laps = count / exits.size
+  extra = count % exits.size
+  var at = first
+  for turn in 0..min(count, exits.size) {
+    invariant at == rotor.turned(exits.size, first, turn)
+    invariant census.has_places_of(old census)
+    invariant census.total() == (old census).total() + laps * turn + min(turn, extra)
+    invariant every to, place in census.places {
+      place.tokens()
+        == (old census).places[to].tokens()
+          + laps * rotor.sent(exits, first, turn, to)
+          + rotor.sent(exits, first, min(turn, extra), to)
+    }
+
+    census.add(exits[at], laps + Int(turn < extra))
+    proof rotor.one_more_turn(exits.size, first, turn)
+    at = rotor.next(exits.size, at)
+  }
+
+  prove every to in 0..census.places.size {
+    rotor.sent(exits, first, count, to)
+      == laps * rotor.sent(exits, first, exits.size, to) + rotor.sent(exits, first, extra, to)
+  } by {
+    rotor.whole_laps(exits, first, laps, extra, to)
+  }
+
+  if first + extra < exits.size { first + extra } else { first + extra - exits.size }
 }
 
 internal inline fn Ledger.can_send(self, from: Int, count: Int) -> Bool {
@@ -120,22 +172,24 @@ internal spec fn Ledger.has_sent(self, before: Ledger, from: Int, count: Int) ->
     and @departures == before.departures.with_item_at(from, before.departures[from] + count)
 }
 
-proof fn one_more_turn(network: Network, departures: [Int], from: Int) {
+proof fn more_turns(network: Network, departures: [Int], from: Int, count: Int) {
   require network.has(from), departures.size == network.node_count()
-  require departures[from] >= 0, not network.exits(from).is_empty()
+  require departures[from] >= 0, count >= 0, not network.exits(from).is_empty()
 
   spec exits = network.exits(from)
-  spec at = rotor.turned(exits.size, network.first_rotor(from), departures[from])
-  spec after = departures.with_item_at(from, departures[from] + 1)
-  claim rotor.turned(exits.size, network.first_rotor(from), departures[from] + 1)
-    == if at + 1 == exits.size { 0 } else { at + 1 }
+  spec first = network.first_rotor(from)
+  spec at = rotor.turned(exits.size, first, departures[from])
+  spec after = departures.with_item_at(from, departures[from] + count)
+  claim rotor.turned(exits.size, first, departures[from] + count)
+    == rotor.turned(exits.size, at, count)
   claim every to in 0..departures.size {
-    inflow(network, after, to) == inflow(network, departures, to) + Int(exits[at] == to)
+    inflow(network, after, to) == inflow(network, departures, to) + rotor.sent(exits, at, count, to)
   } by {
-    inflow_changes(network, departures, from, departures[from] + 1, to)
+    inflow_changes(network, departures, from, departures[from] + count, to)
+    rotor.in_two_parts(exits, first, departures[from], count, to)
   }
 
-  rotor.one_more_turn(exits.size, network.first_rotor(from), departures[from])
+  rotor.turns_add_up(exits.size, first, departures[from], count)
 }
 
 proof fn inflow_changes(network: Network, departures: [Int], from: Int, count: Int, to: Int) {

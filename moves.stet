@@ -4,6 +4,7 @@
 // and moves all the others. The caller has to hold back any token that would never stop.
 
 import ./ledger { Ledger, max_count }
+import ./rotor
 
 // More than max_count tokens would have left one node.
 internal data Overflow {}
@@ -20,6 +21,40 @@ internal fn singly(edit ledger: Ledger, held: [Int]) fails Overflow {
         if ledger.departures[at] == max_count { fail Overflow {} }
         at = ledger.step(at)
       }
+    }
+  }
+}
+
+// Visits the nodes that have tokens to move, first come first served, and sends on all of a node's
+// tokens at once.
+internal fn in_batches(edit ledger: Ledger, held: [Int]) fails Overflow {
+  require held.size == ledger.network.node_count()
+  claim ledger.has_same_releases(old ledger)
+
+  var is_queued = List.filled_by(held.size, node => spare(ledger, held, node) > 0)
+  var queue = Deque<u32>()
+  for node in 0..held.size {
+    if is_queued[node] { queue.push_back(u32(node)) }
+  }
+
+  while queue.pop_front() is some(from) {
+    is_queued[from] = false
+    count = spare(ledger, held, from)
+    if count > max_count - ledger.departures[from] { fail Overflow {} }
+
+    var at = Int(ledger.rotors[from])
+    ledger.send(from, count)
+
+    // A small batch at a large hub uses only a few of its exits.
+    exits = ledger.network.exits(from)
+    for _ in 0..min(count, exits.size) {
+      to = exits[at]
+      if not is_queued[to] and spare(ledger, held, to) > 0 {
+        is_queued[to] = true
+        queue.push_back(to)
+      }
+
+      at = rotor.next(exits.size, at)
     }
   }
 }

@@ -35,6 +35,11 @@ MoveError is Shown {
   }
 }
 
+// How `run` moves tokens. The choice affects only its speed and the fill order.
+pub type Pace =
+  | singly      // Each token goes all the way before the next one starts.
+  | in_batches  // Each node sends on all of its tokens at once.
+
 // How a token's walk ended, and at which node.
 pub type Outcome = settled(Int) | absorbed(Int) | trapped(Int)
 
@@ -77,6 +82,16 @@ pub fn Router.step(edit self, from: Int) -> Int fails MoveError {
   @ledger.step(from)
 }
 
+// Moves a batch of tokens along one link each. It gives the same counts as that many calls of
+// `step`, in a time that doesn't grow with the batch.
+pub fn Router.send(edit self, from: Int, count: Int) fails MoveError {
+  claim if count != 0 { succeeds == (old @ledger).can_send(from, count) }
+  claim if fails { identical(self, old self) } else { @ledger.has_sent(old @ledger, from, count) }
+
+  @check_send(from, count)
+  if count > 0 { @ledger.send(from, count) }
+}
+
 // Releases one token, and moves it until it rests or can only go round in circles.
 pub fn Router.launch(edit self, source: Int) -> Outcome fails MoveError {
   claim @network() == (old self).network()
@@ -97,24 +112,31 @@ pub fn Router.launch(edit self, source: Int) -> Outcome fails MoveError {
 
 // Moves every token until it rests or is trapped. If a count would pass max_count, it fails, and
 // keeps the moves that it has made.
-pub fn Router.run(edit self) fails MoveError {
+pub fn Router.run(edit self, pace: Pace = :in_batches) fails MoveError {
   claim @ledger.has_same_releases(old @ledger)
 
   // Tokens wait where they enter a pocket until all have come. Which of them get its room then
   // doesn't depend on the order in which they came.
-  @move_all_but(@pockets.hold_all())
-  @move_all_but(@pockets.hold_surplus(@ledger.census.places))
+  @move_all_but(@pockets.hold_all(), pace)
+  @move_all_but(@pockets.hold_surplus(@ledger.census.places), pace)
 }
 
-fn Router.move_all_but(edit self, held: [Int]) fails MoveError {
-  moves.singly(edit @ledger, held) catch _ { fail :count_too_large }
+fn Router.move_all_but(edit self, held: [Int], pace: Pace) fails MoveError {
+  {
+    match pace {
+      :singly => moves.singly(edit @ledger, held)
+      :in_batches => moves.in_batches(edit @ledger, held)
+    }
+  } catch moves.Overflow(_) {
+    fail :count_too_large
+  }
 }
 
 fn Router.check_send(self, from: Int, count: Int) fails MoveError {
   if not @network().has(from) { fail :no_such_node(from) }
   if count < 0 { fail :negative_count(count) }
   if count > @moving_at(from) { fail :too_few_tokens(from) }
-  if @network().exits(from).is_empty() { fail :no_exits(from) }
+  if count > 0 and @network().exits(from).is_empty() { fail :no_exits(from) }
   if count > max_count - @departures(from) { fail :count_too_large }
 }
 

@@ -93,7 +93,7 @@ test "a token is reported as trapped as soon as its last chance has gone" {
 test "a run ends when the tokens that are left are all trapped" {
   var router = maze()
   router.release(0, 30)
-  router.run()
+  router.run(each(Pace.all))
   expect (router.settled(), router.absorbed(), router.moving()) == (1, 10, 19)
   expect router.trapped() == [Trapped { node: 2, count: 10 }, Trapped { node: 3, count: 9 }]
 }
@@ -107,7 +107,7 @@ test "a pocket's room goes to the tokens at its lowest nodes" {
 
   router.release(1, 5)
   router.release(0, 2)
-  router.run()
+  router.run(each(Pace.all))
   expect router.trapped() == [Trapped { node: 1, count: 4 }]
 }
 
@@ -115,6 +115,58 @@ test "a pocket can have more room than an Int can count" {
   huge = Node { exits: [0], role: :settle(Int.max_value()) }
   var router = Router.new(Network.new([Node { exits: [1, 2] }, huge, huge]))
   router.release(0, 5)
-  router.run()
+  router.run(each(Pace.all))
   expect router.resting_at(1) == 3 and router.resting_at(2) == 2 and router.fill_order().is_empty()
+}
+
+test "a bad batch is refused, and an empty one does nothing" {
+  var router = maze()
+  router.release(0, 5)
+  router.release(2)
+  before = router
+  expect router.send(0, 6) fails :too_few_tokens(0)
+  expect router.send(0, -1) fails :negative_count(-1)
+  expect router.send(2, 1) fails :no_exits(2)
+  expect router.send(5, 0) fails :no_such_node(5)
+  router.send(each(0, 1, 2), 0)
+  expect router == before
+}
+
+test "the largest batch is shared out exactly" {
+  var router = maze()
+  router.release(0, max_count)
+  router.run()
+  third = max_count / 3
+  expect [1, 2, 3].map(to => router.traffic(0, to)) == [third + 1, third, third]
+  expect router.absorbed() == third + 1 and router.moving() == 2 * third - 1
+}
+
+test "no way of moving takes a node's departures past the limit" {
+  var router = Router.new(Network.new([Node { exits: [0, 1] }, Node { role: :absorb }]))
+  router.release(0, max_count - 1)
+  router.send(0, max_count - 1)
+  expect router.step(0) == 1 and router.departures(0) == max_count
+
+  before = router
+  expect router.step(0) fails :count_too_large
+  expect router.send(0, 2) fails :count_too_large
+  expect router.run(each(Pace.all)) fails :count_too_large
+  expect router == before
+  expect router.launch(0) fails :count_too_large
+}
+
+test "places are listed in the order in which the chosen pace filled them" {
+  nodes = [
+    Node { exits: [1, 3] },
+    Node { exits: [2] },
+    Node { role: :settle(1) },
+    Node { role: :settle(1) },
+  ]
+
+  var singly = Router.new(Network.new(nodes))
+  singly.release(0, 2)
+  var batched = copy singly
+  singly.run(:singly)
+  batched.run(:in_batches)
+  expect singly.fill_order() == [2, 3] and batched.fill_order() == [3, 2]
 }

@@ -1,5 +1,5 @@
-import rotors { Network, Router }
-import ./model { Model, World }
+import rotors { Network, Pace, Router }
+import ./model { Few, Model, NodeNumber, World }
 
 test "launched tokens do what the model's do, in the same order" (world: World) {
   var router = Router.new(Network.new(world.nodes())), model = Model.new(world.nodes())
@@ -21,9 +21,9 @@ test "launched tokens do what the model's do, in the same order" (world: World) 
   expect router.fill_order() == model.fill_order
 }
 
-test "a run ends as the model does" (world: World) {
+test "a run ends as the model does" (world: World, pace: Pace) {
   var router = world.router()
-  router.run()
+  router.run(pace)
   world.model().expect_same_as(router)
 }
 
@@ -35,4 +35,44 @@ test "before a run, just the tokens with no path to rest are trapped" (world: Wo
     reported = router.trapped().first_where(each => each.node == at)?.count else 0
     expect reported == if model.can_rest(at) { 0 } else { router.moving_at(at) }
   }
+}
+
+// Everything that a Router reports, apart from the order in which places filled.
+fn counts(router: Router) -> List<List<Int>> {
+  size = router.network().node_count()
+  List.filled_by(size, at => {
+    own: List<Int> = [
+      router.arrivals(at),
+      router.resting_at(at),
+      router.moving_at(at),
+      router.rotor(at),
+    ]
+    own + List.filled_by(size, to => router.traffic(at, to))
+  })
+}
+
+test "every pace gives the same counts, even if tokens are trapped" (world: World, pace: Pace) {
+  var expected = world.router(), router = world.router()
+  expected.run(:singly)
+  router.run(pace)
+  expect counts(router) == counts(expected)
+}
+
+test "batches sent by hand match single steps, and don't change the end" (
+  world: World,
+  batches: List<(NodeNumber, Few)>,
+  pace: Pace,
+) {
+  var batched = world.router(), stepped = world.router()
+  for (from, wanted) in batches {
+    if batched.network().exits(from).is_empty() { continue }
+
+    count = min(wanted, batched.moving_at(from))
+    batched.send(from, count)
+    for _ in 0..count { _ = stepped.step(from) }
+    expect counts(batched) == counts(stepped)
+  }
+
+  batched.run(pace)
+  world.model().expect_same_as(batched)
 }
