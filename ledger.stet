@@ -2,6 +2,7 @@
 // package's rules, so they hold whichever moves the other modules choose to make.
 
 import ./census { Census }
+import ./least_action
 import ./network { Network }
 import ./rotor
 
@@ -40,6 +41,9 @@ internal type Ledger {
     place.tokens() + @departures[node] == @released_at[node] + inflow(@network, @departures, node)
   }
 
+  // No token has made a move that another order of moves could have spared it.
+  claim least_action.is_needed(@network, @released_at, @departures)
+
 // How many of the first `count` tokens to leave one node go to another.
 internal spec fn traffic(network: Network, from: Int, count: Int, to: Int) -> Int {
   if not network.has(from) { return 0 }
@@ -58,14 +62,9 @@ internal fn Ledger.new(take network: Network) -> Ledger {
   size = network.node_count()
   census = Census.new(List.filled_by(size, node => network.role(node)))
   rotors = List.filled_by(size, node => u32(network.first_rotor(node)))
-  Ledger {
-    network,
-    census,
-    released: 0,
-    released_at: List.filled(size, 0),
-    departures: List.filled(size, 0),
-    rotors,
-  }
+  zeros = List.filled(size, 0)
+  proof least_action.none_is_needed(network, zeros, zeros)
+  Ledger { network, census, released: 0, released_at: zeros, departures: zeros, rotors }
 }
 
 internal fn Ledger.release(edit self, node: Int, count: Int) {
@@ -75,6 +74,7 @@ internal fn Ledger.release(edit self, node: Int, count: Int) {
   @census.add(node, count)
   @released += count
   @released_at[node] += count
+  proof least_action.release_keeps_needed(@network, old @released_at, @departures, @released_at)
 }
 
 // Moves one token along one link, and returns the node that it comes to.
@@ -87,6 +87,7 @@ internal inline fn Ledger.step(edit self, from: Int) -> Int {
   at = @rotors[from]
   to = Int(exits[at])
   proof more_turns(@network, @departures, from, 1)
+  proof least_action.send_keeps_needed(@network, @released_at, @departures, from, 1)
   proof rotor.one_more_turn(exits.size, at, 0)
   @rotors[from] = u32(rotor.next(exits.size, at))
   @departures[from] += 1
@@ -102,6 +103,7 @@ internal inline fn Ledger.send(edit self, from: Int, count: Int) {
 
   exits = @network.exits(from)
   proof more_turns(@network, @departures, from, count)
+  proof least_action.send_keeps_needed(@network, @released_at, @departures, from, count)
   @census.remove(from, count)
   @rotors[from] = u32(deal(edit @census, exits, @rotors[from], count))
   @departures[from] += count
@@ -170,6 +172,22 @@ internal spec fn Ledger.has_released(self, before: Ledger, node: Int, count: Int
 internal spec fn Ledger.has_sent(self, before: Ledger, from: Int, count: Int) -> Bool {
   @has_same_releases(before)
     and @departures == before.departures.with_item_at(from, before.departures[from] + count)
+}
+
+// Once all tokens have stopped, the releases alone decide the counts and the rotors.
+internal proof fn Ledger.ends_as(self, other: Ledger) {
+  require @has_same_releases(other), @census.moving == 0, other.census.moving == 0
+  claim @departures == other.departures and @rotors == other.rotors
+  claim @census.places == other.census.places
+
+  @has_moved_enough()
+  other.has_moved_enough()
+}
+
+proof fn Ledger.has_moved_enough(self) {
+  require @census.moving == 0
+  claim every place in @census.places { place.moving == 0 }
+  claim least_action.is_enough(@network, @released_at, @departures)
 }
 
 proof fn more_turns(network: Network, departures: [Int], from: Int, count: Int) {

@@ -47,7 +47,7 @@ pub type Outcome = settled(Int) | absorbed(Int) | trapped(Int)
 pub data Trapped { node: Int, count: Int }
 
 // A network with tokens on it. The methods that read it panic if a node isn't in the network.
-pub type Router { ledger: Ledger, pockets: Pockets }
+pub type Router { internal readonly ledger: Ledger, pockets: Pockets }
 
 pub fn Router.new(take network: Network) -> Router {
   claim result.network() == old network and result.released() == 0

@@ -1,0 +1,39 @@
+// Laws about more than one Router. This file is only here for its proofs.
+
+import ./rotors { Pace, Router }
+
+// Once all tokens have stopped, it makes no difference how they were moved, or in what order they
+// were released.
+pub proof fn stopped_routers_agree(a: Router, b: Router) {
+  require a.ledger.has_same_releases(b.ledger), a.moving() == 0, b.moving() == 0
+  claim agree(a, b)
+
+  a.ledger.ends_as(b.ledger)
+}
+
+// The same, of the calls that a user would make.
+pub fn paces_agree(start: Router, pace: Pace) -> ProofOnly<Bool> {
+  claim if succeeds { result }
+
+  var singly = copy start, other = copy start
+  singly.run(:singly)
+  other.run(pace)
+  if singly.moving() > 0 or other.moving() > 0 { return proof_only(true) }
+
+  proof stopped_routers_agree(singly, other)
+  proof_only(agree(singly, other))
+}
+
+pub spec fn agree(a: Router, b: Router) -> Bool {
+  size = a.network().node_count()
+  b.network().node_count() == size
+    and a.settled() == b.settled()
+    and a.absorbed() == b.absorbed()
+    and every node in 0..size {
+      a.arrivals(node) == b.arrivals(node)
+        and a.departures(node) == b.departures(node)
+        and a.resting_at(node) == b.resting_at(node)
+        and a.rotor(node) == b.rotor(node)
+        and every to in 0..size { a.traffic(node, to) == b.traffic(node, to) }
+    }
+}
