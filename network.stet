@@ -1,7 +1,7 @@
 // The fixed part of a simulation: the nodes, their exits, and where tokens may rest.
 
 // The most nodes, and the most exits in all, that the graph library can search.
-const max_size = 1 << 30
+internal const max_size = 1 << 30
 
 // What a node does with a token that comes to it.
 pub type Role =

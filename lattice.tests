@@ -1,0 +1,64 @@
+test "each kind of edge sends a token that steps off to the right place" {
+  // 0 1 2
+  // 3 4 5
+  expect Lattice.new(3, 2, edge: :absorb).network(_ => Cell {}).exits(0) == [6, 1, 3, 6]
+  expect Lattice.new(3, 2, edge: :bounce).network(_ => Cell {}).exits(5) == [2, 5, 5, 4]
+  expect Lattice.new(3, 2, edge: :wrap).network(_ => Cell {}).exits(0) == [3, 1, 3, 2]
+}
+
+test "only an absorbing edge adds a node" {
+  open = Lattice.new(3, 2)
+  expect open.outside() == 6 and open.network(_ => Cell {}).role(6) == :absorb
+
+  closed = Lattice.new(3, 2, edge: each(:bounce, :wrap))
+  expect closed.outside() is none and closed.network(_ => Cell {}).node_count() == 6
+}
+
+test "the common exit sequences reach a point's neighbors" {
+  expect Lattice.new(3).network(_ => Cell { steps: line }).exits(1) == [2, 0]
+  expect Lattice.new(3, 3).network(_ => Cell { steps: triangular }).exits(4) == [1, 2, 5, 7, 6, 3]
+  expect Lattice.new(3, 3, 3).network(_ => Cell { steps: cubic }).exits(13)
+    == [10, 14, 16, 12, 22, 4]
+}
+
+test "each point can have its own cell" {
+  built = Lattice.new(2, 2).network(point => {
+    if point == Point { x: 1, y: 0 } {
+      Cell { steps: [west, south], role: :pass, rotor: 1 }
+    } else {
+      Cell {}
+    }
+  })
+
+  expect built.exits(1) == [0, 3] and built.role(1) == :pass and built.first_rotor(1) == 1
+  expect built.role(2) == :settle(1) and built.first_rotor(2) == 0
+  expect Lattice.new(2).network(_ => Cell { rotor: 4 }) fails :rotor_out_of_range(0)
+}
+
+test "points and nodes match up" {
+  block = Lattice.new(4, 3, 2)
+  for node in 0..24 {
+    point = block.point(node) else panic("the block has 24 points")
+    expect block.node(point.x, point.y, point.z) == node
+  }
+
+  expect block.point(-1) is none and block.point(24) is none
+  expect block.point(block.center()) == Point { x: 2, y: 1, z: 1 }
+}
+
+test "a step of any length leads somewhere" (step: Point, edge: Edge) {
+  block = Lattice.new(3, 2, 2, edge)
+  built = block.network(_ => Cell { steps: [step] })
+  if edge == :wrap {
+    (x, y, z) = (i128(step.x) + 2, i128(step.y) + 1, i128(step.z) + 1)
+    expect built.exits(11)[0]
+      == block.node(Int((x % 3 + 3) % 3), Int(y % 2).abs(), Int(z % 2).abs())
+  }
+}
+
+test "a lattice that's empty or too large is refused" {
+  expect Lattice.new(each(0, -1, 1 << 30)) fails BadSize { .. }
+  expect Lattice.new(-2, -2) fails BadSize { .. }
+  expect Lattice.new(2, 2, each(0, Int.max_value())) fails BadSize { .. }
+  expect Lattice.new(1 << 40, 1 << 40) fails BadSize { .. }
+}
