@@ -105,6 +105,36 @@ internal inline fn Census.remove(edit self, node: Int, count: Int) {
   @moving -= count
 }
 
+// Adds tokens to every node and takes others off it. It panics if a node doesn't have enough that
+// are moving.
+internal fn Census.exchange(edit self, incoming: [Int], outgoing: [Int]) {
+  proved require incoming.size == @places.size and every count in incoming { count >= 0 }
+  proved require outgoing.size == @places.size and every count in outgoing { count >= 0 }
+  claim @has_places_of(old self)
+  claim @total() == (old self).total() + incoming.sum() - outgoing.sum()
+  claim every node, place in @places {
+    place.tokens() == (old @places)[node].tokens() + incoming[node] - outgoing[node]
+      and (outgoing[node] == 0 or not place.has_room())
+  }
+
+  for node in 0..incoming.size {
+    invariant @has_places_of(old self)
+    invariant @total() == (old self).total() + incoming[..node].sum() - outgoing[..node].sum()
+    invariant every at, place in @places {
+      if at < node {
+        place.tokens() == (old @places)[at].tokens() + incoming[at] - outgoing[at]
+          and (outgoing[at] == 0 or not place.has_room())
+      } else {
+        place.tokens() == (old @places)[at].tokens()
+      }
+    }
+
+    @add(node, incoming[node])
+    if outgoing[node] > @places[node].moving { panic("a node sends tokens that it doesn't have") }
+    @remove(node, outgoing[node])
+  }
+}
+
 internal spec fn Census.total(self) -> Int { @settled + @absorbed + @moving }
 
 // Whether this is `before` with `count` more tokens on one node.

@@ -109,7 +109,7 @@ proof fn inflow_grows(network: Network, fewer: [Int], more: [Int], to: Int) {
   )
 }
 
-proof fn traffic_grows(network: Network, from: Int, fewer: Int, more: Int, to: Int) {
+internal proof fn traffic_grows(network: Network, from: Int, fewer: Int, more: Int, to: Int) {
   require fewer <= more
   decreases more - fewer
   claim traffic(network, from, fewer, to) <= traffic(network, from, more, to)

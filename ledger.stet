@@ -4,11 +4,15 @@
 import ./census { Census }
 import ./least_action
 import ./network { Network }
+import ./no_cycles { leads_down }
 import ./rotor
 
 // The most tokens that can be released, and the most that can leave any one node. It keeps every
 // count within an Int.
 internal const max_count = 1_000_000_000_000_000_000
+
+// Far more tokens than there can ever be.
+internal const endless = 2 * max_count
 
 internal type Ledger {
   pub readonly network: Network,
@@ -46,7 +50,7 @@ internal type Ledger {
 
 // How many of the first `count` tokens to leave one node go to another.
 internal spec fn traffic(network: Network, from: Int, count: Int, to: Int) -> Int {
-  if not network.has(from) { return 0 }
+  if not 0 <= from < network.node_count() { return 0 }
   rotor.sent(network.exits(from), network.first_rotor(from), count, to)
 }
 
@@ -146,6 +150,59 @@ inline fn deal(edit census: Census, exits: [u32], first: Int, count: Int) -> Int
   }
 
   if first + extra < exits.size { first + extra } else { first + extra - exits.size }
+}
+
+// Has every node send its count of tokens, all at once, and so skips the moves in between. It
+// checks that ordinary moves could have done the same, and panics if not:
+// - Each node that sends must have been given the tokens to send.
+// - No tokens may just have been passed round a cycle. To show that, the last token to leave each
+//   node must go to a node that sends none, or to one that has a lower rank.
+internal fn Ledger.leap(edit self, counts: [Int], ranks: [u32]) {
+  require counts.size == @network.node_count(), ranks.size == counts.size
+  require every node, count in counts {
+    count == 0
+      or (0 < count <= max_count - @departures[node] and not @network.exits(node).is_empty())
+  }
+
+  claim @has_same_releases(old self)
+  claim every node, count in counts { @departures[node] == (old @departures)[node] + count }
+
+  var departures = copy @departures, rotors = copy @rotors, incoming = List.filled(counts.size, 0)
+  for from, count in counts {
+    invariant departures.size == counts.size and rotors.size == counts.size
+    invariant incoming.size == counts.size and incoming.sum() == counts[..from].sum()
+    invariant every node, gone in departures {
+      gone == @departures[node] + if node < from { counts[node] } else { 0 }
+    }
+
+    invariant every node, at in rotors {
+      at == rotor.turned(@network.exits(node).size, @network.first_rotor(node), departures[node])
+    }
+
+    invariant every to, more in incoming {
+      more >= 0 and inflow(@network, departures, to) == inflow(@network, @departures, to) + more
+    }
+
+    invariant every node in 0..from {
+      counts[node] == 0 or leads_down(@network, departures[node], counts, ranks, node)
+    }
+
+    if count == 0 { continue }
+
+    exits = @network.exits(from)
+    proof more_turns(@network, departures, from, count)
+    rotors[from] = u32(rotor.add_shares(edit incoming, exits, rotors[from], count))
+    departures[from] += count
+
+    last = exits[rotor.previous(exits.size, rotors[from])]
+    proof rotor.one_more_turn(exits.size, @network.first_rotor(from), departures[from] - 1)
+    if counts[last] > 0 and ranks[last] >= ranks[from] { panic("a leap goes round a cycle") }
+  }
+
+  @census.exchange(incoming, counts)
+  proof no_cycles.leap_keeps_needed(@network, @released_at, @departures, departures, counts, ranks)
+  @departures = departures
+  @rotors = rotors
 }
 
 internal inline fn Ledger.can_send(self, from: Int, count: Int) -> Bool {

@@ -20,6 +20,10 @@ internal inline fn next(degree: Int, rotor: Int) -> Int {
   if rotor + 1 == degree { 0 } else { rotor + 1 }
 }
 
+internal inline fn previous(degree: Int, rotor: Int) -> Int {
+  if rotor == 0 { degree - 1 } else { rotor - 1 }
+}
+
 // Works out `sent` without taking every turn.
 internal fn share(exits: [u32], rotor: Int, count: Int, to: Int) -> Int {
   proved require exits.is_empty() or 0 <= rotor < exits.size
@@ -43,6 +47,42 @@ internal fn share(exits: [u32], rotor: Int, count: Int, to: Int) -> Int {
 
   proof whole_laps(exits, rotor, laps, extra, to)
   total
+}
+
+// Adds each node's share of `count` tokens to its total, and returns where that leaves the rotor.
+internal fn add_shares(edit totals: [Int], exits: [u32], rotor: Int, count: Int) -> Int {
+  proved require 0 <= rotor < exits.size and count >= 0
+  proved require every to in exits { to < totals.size }
+  claim result == turned(exits.size, rotor, count)
+  claim totals.sum() == (old totals).sum() + count
+  claim every to, total in totals { total == (old totals)[to] + sent(exits, rotor, count, to) }
+
+  laps = count / exits.size
+  extra = count % exits.size
+  var at = rotor
+  for turn in 0..exits.size {
+    invariant at == turned(exits.size, rotor, turn)
+    invariant totals.sum() == (old totals).sum() + laps * turn + min(turn, extra)
+    invariant every to, total in totals {
+      total
+        == (old totals)[to]
+          + laps * sent(exits, rotor, turn, to)
+          + sent(exits, rotor, min(turn, extra), to)
+    }
+
+    totals[exits[at]] += laps + Int(turn < extra)
+    proof one_more_turn(exits.size, rotor, turn)
+    at = next(exits.size, at)
+  }
+
+  prove every to in 0..totals.size {
+    sent(exits, rotor, count, to)
+      == laps * sent(exits, rotor, exits.size, to) + sent(exits, rotor, extra, to)
+  } by {
+    whole_laps(exits, rotor, laps, extra, to)
+  }
+
+  (rotor + extra) % exits.size
 }
 
 internal proof fn one_more_turn(degree: Int, rotor: Int, count: Int) {

@@ -6,7 +6,7 @@
 
 import graph { Graph }
 import ./census { Place }
-import ./ledger { max_count }
+import ./ledger { endless }
 import ./network { Network }
 
 internal type Pockets {
@@ -46,7 +46,7 @@ fn links_of(network: Network) -> Graph {
 
 // For each node, how many tokens to hold there so that none moves within a pocket.
 internal fn Pockets.hold_all(self) -> List<Int> {
-  @pocket_of.map(pocket => if pocket is none { 0 } else { max_count })
+  @pocket_of.map(pocket => if pocket is none { 0 } else { endless })
 }
 
 // For each node, how many of its moving tokens its pocket has no room for. The room goes first to

@@ -1,0 +1,130 @@
+// Works out how many tokens each node will send before they all stop, without following them.
+//
+// This is Friedrich and Levine's method, from "Fast simulation of large-scale growth models". It
+// sends a guessed number from every node at once, and then corrects the guess. Any guess leads to
+// the exact answer, and a good one leads there quickly.
+
+import ./ledger { Ledger, endless }
+import ./network { Network }
+import ./rotor
+
+// Moves that are being tried out. Unlike a Ledger, it can send tokens that a node doesn't have, and
+// take moves back.
+internal type Plan {
+  // How many tokens each node sends.
+  pub readonly counts: List<Int>,
+
+  // How many tokens that leaves at each node, less the number that may stay there.
+  pub readonly surplus: List<Int>,
+  rotors: List<u32>,
+}
+
+// Starts with no moves. `held` is how many moving tokens are to be left standing at each node.
+internal fn Plan.new(ledger: Ledger, held: [Int]) -> Plan {
+  surplus = List.filled_by(held.size, node => {
+    place = ledger.census.places[node]
+    if place.absorbs { -endless } else { place.moving - held[node] - min(place.room(), endless) }
+  })
+
+  Plan { counts: List.filled(held.size, 0), surplus, rotors: ledger.rotors }
+}
+
+// Has a node send `change` more tokens, or fewer if that's negative. It calls `touch` with each
+// node that gains or loses some.
+internal inline fn Plan.adjust(
+  edit self,
+  network: Network,
+  from: Int,
+  change: Int,
+  touch: fn(Int),
+) {
+  exits = network.exits(from)
+  laps = change.abs() / exits.size
+  extra = change.abs() % exits.size
+  first = Int(@rotors[from])
+  turned = if change > 0 { first + extra } else { first - extra + exits.size }
+  @rotors[from] = u32(if turned < exits.size { turned } else { turned - exits.size })
+  @counts[from] += change
+  @surplus[from] -= change
+
+  // The tokens that are taken back are the ones that would be sent from the rotor's new position.
+  var at = if change > 0 { first } else { Int(@rotors[from]) }
+  for turn in 0..min(change.abs(), exits.size) {
+    @surplus[exits[at]] += change.sign() * (laps + Int(turn < extra))
+    touch(exits[at])
+    at = rotor.next(exits.size, at)
+  }
+}
+
+// Turns any guess into the exact answer, and returns the ranks that Ledger.leap asks for.
+internal fn Plan.correct(edit self, network: Network) -> List<u32> {
+  // Take back the tokens that nodes didn't have, or that could have stayed. This has to come first,
+  // or they could overfill a pocket and never stop.
+  @adjust_until_done(network, (surplus, count) => max(min(surplus, 0), -count))
+
+  // Then send on those that can't stay where they are.
+  @adjust_until_done(network, (surplus, _) => max(surplus, 0))
+
+  @take_back_cycles(network)
+}
+
+// Adjusts nodes by what `change_for` makes of their surplus and their count, until that's 0 for
+// all.
+inline fn Plan.adjust_until_done(edit self, network: Network, change_for: fn(Int, Int) -> Int) {
+  var due = List.filled_by(@counts.size, node => u32(node)), due_next = List<u32>()
+  var is_due = List.filled(@counts.size, true)
+  while not due.is_empty() {
+    for node in due {
+      is_due[node] = false
+      change = change_for(@surplus[node], @counts[node])
+      if change == 0 { continue }
+
+      @adjust(network, node, change, to => {
+        if not is_due[to] {
+          is_due[to] = true
+          due_next.push(u32(to))
+        }
+      })
+    }
+
+    swap(edit due, edit due_next)
+    due_next.clear()
+  }
+}
+
+type Mark = unseen | on_path | ranked
+
+// If the last exits that some nodes took form a cycle, a token went round it for nothing, since a
+// real token's last move leads toward where it stopped. Taking that back changes no node's surplus.
+// This follows last exits from each node, and takes back every cycle that it meets.
+fn Plan.take_back_cycles(edit self, network: Network) -> List<u32> {
+  var marks = List.filled(@counts.size, Mark.unseen), ranks = List.filled(@counts.size, u32(0))
+  var path = List<u32>(), next_rank: u32 = 0
+  for start in 0..@counts.size {
+    var at = u32(start)
+    while @counts[at] > 0 and marks[at] != :ranked {
+      if marks[at] == :unseen {
+        marks[at] = :on_path
+        path.push(at)
+        exits = network.exits(at)
+        at = exits[rotor.previous(exits.size, @rotors[at])]
+        continue
+      }
+
+      while path.pop() is some(node) {
+        marks[node] = :unseen
+        @counts[node] -= 1
+        @rotors[node] = u32(rotor.previous(network.exits(node).size, @rotors[node]))
+        if node == at { break }
+      }
+    }
+
+    while path.pop() is some(node) {
+      marks[node] = :ranked
+      ranks[node] = next_rank
+      next_rank += 1
+    }
+  }
+
+  ranks
+}

@@ -1,0 +1,42 @@
+import ./moves
+import ./network { Node }
+import ./tests/model { Few, World, node_count }
+import ./traps { Pockets }
+
+test "any guess is corrected to the moves that single tokens make" (
+  world: World,
+  guess: [Few; node_count],
+) {
+  var stepped = Ledger.new(Network.new(world.nodes()))
+  for (source, count) in world.releases { stepped.release(source, count) }
+  var leapt = copy stepped
+
+  pockets = Pockets.new(stepped.network)
+  for is_in_pockets in [false, true] {
+    held = if is_in_pockets {
+      pockets.hold_surplus(stepped.census.places)
+    } else {
+      pockets.hold_all()
+    }
+
+    var plan = Plan.new(leapt, held)
+    for node, count in guess {
+      if not leapt.network.exits(node).is_empty() {
+        plan.adjust(leapt.network, node, count, _ => {})
+      }
+    }
+
+    ranks = plan.correct(leapt.network)
+    leapt.leap(plan.counts, ranks)
+    moves.singly(edit stepped, held)
+    expect leapt.departures == stepped.departures and leapt.census.places == stepped.census.places
+  }
+}
+
+test "a guess that sends a token that isn't there into a dead end is taken back" {
+  ledger = Ledger.new(Network.new([Node {}, Node { exits: [0] }]))
+  var plan = Plan.new(ledger, [0, 0])
+  plan.adjust(ledger.network, 1, 1, _ => {})
+  _ = plan.correct(ledger.network)
+  expect plan.counts == [0, 0]
+}
