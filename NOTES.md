@@ -4,7 +4,8 @@
 - **Is a trapped token still moving?** The spec adds up settled, absorbed and moving tokens, and
   leaves no fourth kind. So a trapped token counts as moving, and is also reported as trapped.
 - **Must batches fill places in the same order as single moves?** The spec asks only for the same
-  counts and rotors, so each way of moving reports the order in which it filled them.
+  counts and rotors, so each way of moving reports the order in which it filled them. A leap
+  skips the moves, so once one has filled a place, asking for the order fails.
 
 ## Rules that must always hold
 1. No token is lost or made up: settled, absorbed and moving tokens add up to those released.

@@ -4,9 +4,14 @@
 // sends a guessed number from every node at once, and then corrects the guess. Any guess leads to
 // the exact answer, and a good one leads there quickly.
 
-import ./ledger { Ledger, endless }
+import ./estimate
+import ./ledger { Ledger, endless, max_count }
 import ./network { Network }
 import ./rotor
+import ./traps { Pockets }
+
+// Each estimate gains several digits on the last, and a count has at most 19.
+const max_estimates = 4
 
 // Moves that are being tried out. Unlike a Ledger, it can send tokens that a node doesn't have, and
 // take moves back.
@@ -53,6 +58,40 @@ internal inline fn Plan.adjust(
     @surplus[exits[at]] += change.sign() * (laps + Int(turn < extra))
     touch(exits[at])
     at = rotor.next(exits.size, at)
+  }
+}
+
+// Sends an estimate from every node of a two-way network. It gives up and returns false if a count
+// would be over max_count.
+internal fn Plan.guess(edit self, network: Network, pockets: Pockets) -> Bool {
+  for _ in 0..max_estimates {
+    flow = estimate.flow(network, @surplus, @counts)
+    for node, amount in flow.changes {
+      rounded = amount.round().to_int(-max_count, max_count - @counts[node]) else return false
+      change = max(rounded, -@counts[node])
+      if change != 0 {
+        @adjust(network, node, change, _ => {})
+      }
+    }
+
+    @take_back_laps(network, pockets)
+    if flow.is_precise { break }
+  }
+
+  true
+}
+
+// If every rotor of a two-way pocket makes a whole lap, no node gains or loses a token. So an
+// estimate can be any number of laps too high, and `correct` would take those back one at a time.
+fn Plan.take_back_laps(edit self, network: Network, pockets: Pockets) {
+  var laps = List.filled(pockets.count(), max_count)
+  for node, count in @counts {
+    pocket = pockets.pocket_of[node] else continue
+    laps[pocket] = if count == 0 { 0 } else { min(laps[pocket], count / network.exits(node).size) }
+  }
+
+  for node, pocket in pockets.pocket_of {
+    if pocket is some(number) { @counts[node] -= laps[number] * network.exits(node).size }
   }
 }
 

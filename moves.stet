@@ -3,8 +3,11 @@
 // Each takes `held`, which says for each node how many moving tokens are to be left standing there,
 // and moves all the others. The caller has to hold back any token that would never stop.
 
-import ./ledger { Ledger, max_count }
+import ./estimate
+import ./leap { Plan }
+import ./ledger { Ledger, endless, max_count }
 import ./rotor
+import ./traps { Pockets }
 
 // More than max_count tokens would have left one node.
 internal data Overflow {}
@@ -57,6 +60,37 @@ internal fn in_batches(edit ledger: Ledger, held: [Int]) fails Overflow {
       at = rotor.next(exits.size, at)
     }
   }
+}
+
+// Goes straight to the end, and returns true. If the network has one-way links, or a count might
+// overflow, it does nothing and returns false.
+internal fn in_one_leap(edit ledger: Ledger, held: [Int], pockets: Pockets) -> Bool {
+  require held.size == ledger.network.node_count()
+  claim ledger.has_same_releases(old ledger)
+
+  is_end =
+    List.filled_by(held.size, node => ledger.census.places[node].absorbs or held[node] == endless)
+  if not estimate.is_two_way(ledger.network, is_end) { return false }
+
+  var plan = Plan.new(ledger, held)
+  if not plan.guess(ledger.network, pockets) { return false }
+
+  ranks = plan.correct(ledger.network)
+  for node, count in plan.counts {
+    if count > max_count - ledger.departures[node] { return false }
+  }
+
+  ledger.leap(plan.counts, ranks)
+  true
+}
+
+// Whether no token is free to move.
+internal fn are_done(ledger: Ledger, held: [Int]) -> Bool {
+  for node in 0..held.size {
+    if spare(ledger, held, node) > 0 { return false }
+  }
+
+  true
 }
 
 // How many tokens at a node are free to leave it, or a number below 1 if none is.

@@ -37,8 +37,13 @@ MoveError is Shown {
 
 // How `run` moves tokens. The choice affects only its speed and the fill order.
 pub type Pace =
-  | singly      // Each token goes all the way before the next one starts.
-  | in_batches  // Each node sends on all of its tokens at once.
+  // Each token goes all the way before the next one starts.
+  | singly
+  // Each node sends on all of its tokens at once.
+  | in_batches
+  // Works out how it all ends, without the moves in between, and so without a fill order. It's by
+  // far the fastest on a large lattice. A network with one-way links is run in batches instead.
+  | in_one_leap
 
 // How a token's walk ended, and at which node.
 pub type Outcome = settled(Int) | absorbed(Int) | trapped(Int)
@@ -46,8 +51,21 @@ pub type Outcome = settled(Int) | absorbed(Int) | trapped(Int)
 // Moving tokens at a node from which no resting place can be reached.
 pub data Trapped { node: Int, count: Int }
 
+// Some places filled during a leap, so there's no telling which was first.
+pub data OrderSkipped {}
+
+OrderSkipped is Shown {
+  fn text(self) -> Text {
+    "places filled in one leap have no order, so run singly or in batches"
+  }
+}
+
 // A network with tokens on it. The methods that read it panic if a node isn't in the network.
-pub type Router { internal readonly ledger: Ledger, pockets: Pockets }
+pub type Router {
+  internal readonly ledger: Ledger,
+  pockets: Pockets,
+  knows_fill_order: Bool = true,
+}
 
 pub fn Router.new(take network: Network) -> Router {
   claim result.network() == old network and result.released() == 0
@@ -122,10 +140,20 @@ pub fn Router.run(edit self, pace: Pace = :in_batches) fails MoveError {
 }
 
 fn Router.move_all_but(edit self, held: [Int], pace: Pace) fails MoveError {
+  if moves.are_done(@ledger, held) { return }
+
   {
     match pace {
       :singly => moves.singly(edit @ledger, held)
       :in_batches => moves.in_batches(edit @ledger, held)
+      :in_one_leap => {
+        filled_before = @ledger.census.fill_order.size
+        if not moves.in_one_leap(edit @ledger, held, @pockets) {
+          moves.in_batches(edit @ledger, held)
+        } else if @ledger.census.fill_order.size > filled_before {
+          @knows_fill_order = false
+        }
+      }
     }
   } catch moves.Overflow(_) {
     fail :count_too_large
@@ -225,11 +253,15 @@ pub fn Router.rotor(self, node: Int) -> Int {
 }
 
 // The places that are full of settled tokens, in the order in which they filled.
-pub fn Router.fill_order(self) -> [Int] {
-  claim every node in 0..@network().node_count() {
-    result.count_of(node)
-      == Int(@network().role(node) is :settle(room) and room > 0 and @resting_at(node) == room)
+pub fn Router.fill_order(self) -> [Int] fails OrderSkipped {
+  claim succeeds == @knows_fill_order
+  claim if succeeds {
+    every node in 0..@network().node_count() {
+      result.count_of(node)
+        == Int(@network().role(node) is :settle(room) and room > 0 and @resting_at(node) == room)
+    }
   }
 
+  if not @knows_fill_order { fail OrderSkipped {} }
   @ledger.census.fill_order
 }

@@ -11,7 +11,7 @@ import ./network { Network }
 
 internal type Pockets {
   // Each node's pocket, if it's in one.
-  pocket_of: List<u32?>,
+  pub readonly pocket_of: List<u32?>,
 
   // For each pocket, the members that weren't yet full when it was last looked at.
   unfilled: List<List<u32>>,
@@ -43,6 +43,8 @@ fn links_of(network: Network) -> Graph {
     for to in network.exits(node) { links.add(to) }
   })
 }
+
+internal fn Pockets.count(self) -> Size { @unfilled.size }
 
 // For each node, how many tokens to hold there so that none moves within a pocket.
 internal fn Pockets.hold_all(self) -> List<Int> {

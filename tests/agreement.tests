@@ -1,5 +1,5 @@
-import rotors { Network, Pace, Router }
-import ./model { Few, Model, NodeNumber, World }
+import rotors { Network, Node, Pace, Role, Router }
+import ./model { Few, Model, NodeNumber, World, node_count }
 
 test "launched tokens do what the model's do, in the same order" (world: World) {
   var router = Router.new(Network.new(world.nodes())), model = Model.new(world.nodes())
@@ -24,7 +24,11 @@ test "launched tokens do what the model's do, in the same order" (world: World) 
 test "a run ends as the model does" (world: World, pace: Pace) {
   var router = world.router()
   router.run(pace)
-  world.model().expect_same_as(router)
+  model = world.model()
+  model.expect_same_as(router)
+  if pace != :in_one_leap {
+    expect router.fill_order().sorted() == model.fill_order.sorted()
+  }
 }
 
 test "before a run, just the tokens with no path to rest are trapped" (world: World) {
@@ -74,5 +78,46 @@ test "batches sent by hand match single steps, and don't change the end" (
   }
 
   batched.run(pace)
-  world.model().expect_same_as(batched)
+  model = world.model()
+  model.expect_same_as(batched)
+  if pace != :in_one_leap {
+    expect batched.fill_order().sorted() == model.fill_order.sorted()
+  }
+}
+
+// A number of tokens of any magnitude, up to 4 * 10^15.
+type Power = Int where 0 <= it <= 14
+data Many { digits: Few, power: Power }
+
+fn Many.count(self) -> Int { @digits * 10.pow(@power) }
+
+type Site = pass | settle(Many) | absorb
+
+// A leap is only taken where links go both ways, which generated worlds seldom do.
+test "a leap ends as batches do on a two-way network, with any number of tokens" (
+  sites: [Site; node_count],
+  links: [(NodeNumber, NodeNumber); 9],
+  releases: [(NodeNumber, Many); 3],
+) {
+  var nodes = sites.map(site => {
+    role: Role = match site {
+      :pass => :pass
+      :settle(room) => :settle(room.count())
+      :absorb => :absorb
+    }
+
+    Node { role }
+  })
+
+  for (a, b) in links {
+    nodes[a].exits.push(b)
+    nodes[b].exits.push(a)
+  }
+
+  var batched = Router.new(Network.new(nodes))
+  for (source, many) in releases { batched.release(source, many.count()) }
+  var leapt = copy batched
+  batched.run(:in_batches)
+  leapt.run(:in_one_leap)
+  expect counts(leapt) == counts(batched)
 }

@@ -1,7 +1,7 @@
 // What the package is known for: round clusters and even spreads.
 
 import rotors { Pace, Router }
-import ../lattice { Cell, Lattice }
+import ../lattice { Cell, Edge, Lattice }
 
 fn grown(grid: Lattice, count: Int, pace: Pace) -> Router {
   var router = Router.new(grid.network(_ => Cell {}))
@@ -39,13 +39,51 @@ test "tokens between two sinks split as a random walk would, to within one token
 
   count = each(1000, 1_000_000_000_000_000)
   router.release(3, count)
-  router.run()
+  router.run(each(:in_batches, :in_one_leap))
   expect (router.resting_at(10) - count / 10 * 3).abs() <= 1 and router.absorbed() == count
 }
 
 test "a closed grid fills up, and traps the tokens that are left" {
   grid = Lattice.new(9, 7, edge: each(:bounce, :wrap))
-  router = grown(grid, 100, each(Pace.all))
-  expect router.settled() == 63 and router.fill_order().size == 63
+  pace = each(Pace.all)
+  router = grown(grid, 100, pace)
+  expect router.settled() == 63
+  if pace != :in_one_leap { expect router.fill_order().size == 63 }
   expect router.trapped() == [rotors.Trapped { node: grid.center(), count: 37 }]
+}
+
+fn expect_same_moves(a: Router, b: Router) {
+  for node in 0..a.network().node_count() {
+    expect a.arrivals(node) == b.arrivals(node) and a.rotor(node) == b.rotor(node)
+  }
+}
+
+test "a leap grows the same cluster as single tokens, from two sources and in two stages" {
+  grid = Lattice.new(31, 27, edge: each(Edge.all))
+  steps = each(lattice.square, lattice.triangular)
+  var singly = Router.new(grid.network(point => Cell { steps, rotor: point.x * point.y % 4 }))
+  var leapt = copy singly
+  for (source, count) in [(grid.center(), 400), (grid.node(3, 4), 300)] {
+    for _ in 0..count { _ = singly.launch(source) }
+    leapt.release(source, count)
+    leapt.run(:in_one_leap)
+    expect_same_moves(leapt, singly)
+  }
+}
+
+test "a leap fills a closed grid that has just enough room for a huge batch" {
+  room = 1_000_000_000_000_001
+  grid = Lattice.new(5, 4, edge: each(:bounce, :wrap))
+  var batched =
+    Router.new(grid.network(_ => Cell { steps: lattice.triangular, role: :settle(room) }))
+  batched.release(0, 20 * room + each(-1, 0, 1))
+  var leapt = copy batched
+  batched.run(:in_batches)
+  leapt.run(:in_one_leap)
+  expect_same_moves(leapt, batched)
+}
+
+test "there's no fill order once a leap has filled places" {
+  expect grown(Lattice.new(5, 5), 6, :in_one_leap).fill_order() fails rotors.OrderSkipped {}
+  expect grown(Lattice.new(5, 5), 1, :in_one_leap).fill_order() == [12]
 }

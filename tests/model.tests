@@ -61,7 +61,6 @@ pub fn Model.can_rest(self, from: Int) -> Bool {
 pub fn Model.expect_same_as(self, router: Router) {
   expect router.moving() == @trapped and router.trapped().sum(each => each.count) == @trapped
   expect router.settled() + router.absorbed() == @resting.sum()
-  expect router.fill_order().sorted() == @fill_order.sorted()
   for at, node in @nodes {
     expect router.resting_at(at) == @resting[at]
     if @trapped > 0 and not @can_rest(at) { continue }
