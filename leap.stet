@@ -61,14 +61,18 @@ internal inline fn Plan.adjust(
   }
 }
 
-// Sends an estimate from every node of a two-way network. It gives up and returns false if a count
-// would be over max_count.
+// Sends an estimate from every node of a two-way network. It gives up and returns false if one is
+// over max_count.
 internal fn Plan.guess(edit self, network: Network, pockets: Pockets) -> Bool {
   for _ in 0..max_estimates {
     flow = estimate.flow(network, @surplus, @counts)
-    for node, amount in flow.changes {
-      rounded = amount.round().to_int(-max_count, max_count - @counts[node]) else return false
-      change = max(rounded, -@counts[node])
+
+    // They're all checked before any is sent, or those around a hub could add up to too many.
+    changes = flow.changes.filter_map(amount => amount.round().to_int(-max_count, max_count))
+    if changes.size < @counts.size { return false }
+
+    for node, wanted in changes {
+      change = max(wanted, -@counts[node])
       if change != 0 {
         @adjust(network, node, change, _ => {})
       }

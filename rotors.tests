@@ -170,3 +170,13 @@ test "places are listed in the order in which the chosen pace filled them" {
   batched.run(:in_batches)
   expect singly.fill_order() == [2, 3] and batched.fill_order() == [3, 2]
 }
+
+test "a hub that's sent more than an Int can count is refused at any pace" {
+  // The hub has 20 neighbors that send every token back, and only one exit to the sink.
+  var nodes = List.filled(20, Node { exits: [20] })
+  nodes.push(Node { exits: List.filled_by(20, leaf => leaf) + [21] })
+  nodes.push(Node { role: :absorb })
+  var router = Router.new(Network.new(nodes))
+  router.release(20, max_count / 10 * 9)
+  expect router.run(each(:in_batches, :in_one_leap)) fails :count_too_large
+}
