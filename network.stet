@@ -42,6 +42,10 @@ pub type Network { junctions: List<Junction>, roles: List<Role>, targets: List<u
   }
 
 pub fn Network.new(nodes: [Node]) -> Network fails NetworkError {
+  claim if succeeds {
+    result.node_count() == nodes.size and every number, node in nodes { result.keeps(number, node) }
+  }
+
   Network.filled_by(nodes.size, number => nodes[number])
 }
 
@@ -54,13 +58,16 @@ pub fn Network.filled_by(node_count: Size, node_at: fn(Int) -> Node) -> Network 
     invariant junctions.size == number and roles.size == number
     invariant every junction in junctions { junction.first + junction.degree <= targets.size }
     invariant every target in targets { target < node_count }
+    invariant every done in 0..number {
+      is_stored(node_at(done), junctions[done], roles[done], targets)
+    }
 
     node = node_at(number)
     check(node, number, node_count)
     if targets.size + node.exits.size > max_size { fail :too_large }
 
     first = u32(targets.size)
-    for target in node.exits { targets.push(u32(target)) }
+    targets.append(node.exits.map(target => u32(target)))
     junctions.push(Junction { first, degree: u32(node.exits.size), rotor: u32(node.rotor) })
     roles.push(node.role)
   }
@@ -97,4 +104,20 @@ pub fn Network.first_rotor(self, node: Int) -> Int {
   require @has(node)
 
   @junctions[node].rotor
+}
+
+// Whether a node has just the exits, the role and the rotor that it was given.
+pub spec fn Network.keeps(self, number: Int, node: Node) -> Bool {
+  @role(number) == node.role
+    and @first_rotor(number) == node.rotor
+    and @exits(number).size == node.exits.size
+    and every at, target in node.exits { @exits(number)[at] == target }
+}
+
+spec fn is_stored(node: Node, junction: Junction, role: Role, targets: [u32]) -> Bool {
+  role == node.role
+    and junction.rotor == node.rotor
+    and junction.degree == node.exits.size
+    and junction.first + junction.degree <= targets.size
+    and every at, target in node.exits { targets[junction.first + at] == target }
 }
