@@ -45,6 +45,17 @@ internal fn in_batches(edit ledger: Ledger, held: [Int]) fails Overflow {
     count = spare(ledger, held, from)
     if count > max_count - ledger.departures[from] { fail Overflow {} }
 
+    // It's quicker to follow a lone token until it meets others than to queue it at every node.
+    if count == 1 {
+      var to = Int(from)
+      while not is_queued[to] and spare(ledger, held, to) > 0 {
+        if ledger.departures[to] == max_count { fail Overflow {} }
+        to = ledger.step(to)
+      }
+
+      continue
+    }
+
     var at = Int(ledger.rotors[from])
     ledger.send(from, count)
 
