@@ -4,8 +4,13 @@
 - **Is a trapped token still moving?** The spec adds up settled, absorbed and moving tokens, and
   leaves no fourth kind. So a trapped token counts as moving, and is also reported as trapped.
 - **Must batches fill places in the same order as single moves?** The spec asks only for the same
-  counts and rotors, so each way of moving reports the order in which it filled them. A leap
-  skips the moves, so once one has filled a place, asking for the order fails.
+  counts and rotors, so each way of moving reports the order in which it filled them. A leap skips
+  the moves, so once one has filled a place, asking for the order fails.
+- **Where is a trapped token left?** It would never stop, so the spec doesn't say. It's moved until
+  it's in a pocket, which is a group of nodes with no way out and no sink, and is left where it came
+  in. If too many come into one pocket by different nodes, `run` gives its room to those at the
+  lowest nodes, and `launch` to those that come first. Either way as many settle and are trapped, but
+  the rotors and traffic inside that pocket can differ, and can also depend on moves made by hand.
 
 ## Rules that must always hold
 1. No token is lost or made up: settled, absorbed and moving tokens add up to those released.
@@ -15,4 +20,17 @@
    run ends even so.
 5. No place holds more tokens than it has room for, and no token passes a place that has room.
 6. The fill order has each full place once, in the order in which they filled.
-7. A move or a release that's refused changes nothing.
+7. A release, a step or a batch that's refused changes nothing.
+
+## Other rules
+- A token takes the exit that the rotor points at, and then the rotor turns.
+- Tokens that compete for too little room aren't reported as trapped until that room has gone.
+- A trapped token can still be moved by `step` or `send`, if its node has an exit.
+- A sink never uses its exits. A sink, or a place with room for 0, is never in the fill order.
+- `traffic` adds up all of a node's exits that lead to the same node.
+- A token that bounces off a lattice's edge uses that exit's turn, and arrives at its own node again.
+- `run(:singly)` starts from the lowest node, and finishes the moves outside pockets first.
+- A `run` or a `launch` that fails at the limit of 10^18 keeps the moves that it has made.
+- A network has at most 2^30 nodes and 2^30 exits, which is the graph library's limit.
+- A call that moves or releases tokens fails on a node that doesn't exist. One that only reads, and
+  `Lattice.node`, panic instead, as an index does.

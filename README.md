@@ -1,2 +1,105 @@
 # rotors
-A Stet package that routes tokens through a network by having each node use its exits in turn.
+A Stet package that routes tokens through any network by having each node use its exits in turn.
+Traffic spreads as it would in a random walk, but with no randomness and very little noise. On a
+grid, tokens from one source grow a patterned cluster that's almost a perfect disk.
+
+Add it to a program with `stet add PATH_TO_THIS_FOLDER local/rotors`.
+
+## A network
+A node either passes tokens on, lets a number of them settle and passes on the rest, or absorbs them
+all. Nodes are numbered from 0, and any of them can be a source.
+
+```stet
+import local/rotors { Network, Node, Router }
+
+fn main() {
+  var router = Router.new(Network.new([
+    Node { exits: [1, 2, 1, 3] },  // Every other token goes to node 1.
+    Node { exits: [0], role: :settle(10) },
+    Node { role: :absorb },
+    Node {},  // A dead end.
+  ]))
+
+  router.release(0, 1000)
+  router.run()
+  Console.print("{router.settled()} settled, {router.absorbed()} absorbed")  // 10 and 495
+  Console.print("{router.traffic(0, 1)} went from 0 to 1")  // 990
+  for trap in router.trapped() { Console.print("{trap.count} trapped at {trap.node}") }  // 495 at 3
+}
+```
+
+## A lattice
+A lattice has one, two or three dimensions, and its edge absorbs tokens, bounces them or wraps round.
+Each point can have its own exit sequence, role and first rotor. `Cell {}` has room for one token,
+and sends the others north, east, south and west.
+
+```stet
+import local/rotors { Router }
+import local/rotors/lattice { Cell, Lattice }
+
+fn main() {
+  grid = Lattice.new(21, 21)
+  var router = Router.new(grid.network(_ => Cell {}))
+  for _ in 0..250 { _ = router.launch(grid.center()) }
+  Console.print("the first cells to fill were {router.fill_order()[..3]}")  // [220, 199, 221]
+
+  arrows = ["^ ", "> ", "v ", "< "]
+  for y in 0..grid.height {
+    row = List.filled_by(grid.width, x => grid.node(x, y))
+      .map(node => if router.resting_at(node) > 0 { arrows[router.rotor(node)] } else { "  " })
+    Console.print(row.join(""))
+  }
+}
+```
+
+The demo draws a larger cluster in cluster.bmp: `stet build demo/main.stet -o tmp/demo && tmp/demo`.
+
+## A Router's calls
+| Call | What it does |
+|-|-|
+| `release(node, count)` | Puts new tokens on a node. Those that can rest there do so at once. |
+| `step(node)`, `send(node, count)` | Moves one token, or a batch, along one link. |
+| `launch(node)` | Releases one token, moves it to the end, and says how and where it ended. |
+| `run(pace)` | Moves every token until it rests or is trapped. |
+| `released()`, `settled()`, `absorbed()`, `moving()` | The totals. Trapped tokens count as moving. |
+| `arrivals(node)`, `departures(node)`, `resting_at(node)`, `moving_at(node)` | A node's counts. A release counts as an arrival. |
+| `traffic(from, to)` | How many tokens have taken a link. |
+| `rotor(node)` | Which of a node's exits is next. |
+| `fill_order()` | The full places, in the order in which they filled. |
+| `trapped()` | Where there are tokens that can't reach a resting place, and how many. |
+
+`run` has three paces, which differ only in speed and in the fill order. These times are for one core.
+
+| Pace | A cluster of 100,000 | A cluster of a million | 10^12 tokens off a 101 by 101 grid | Fill order |
+|-|-|-|-|-|
+| `:singly` | 8 s | | | One token after another |
+| `:in_batches`, the default | 12 s | | 5 s | As the batches filled them |
+| `:in_one_leap` | 0.3 s | 20 s, 220 MB | 0.04 s | None, so `fill_order` fails |
+
+A leap estimates how many tokens each node will send, and corrects that to the exact answer. It needs
+links that go both ways, as a lattice's usually do, and on other networks it runs in batches.
+
+At most 10^18 tokens can be released, or can leave one node, and a call fails before it passes that.
+A run has no time limit, and a network that keeps sending tokens back can take very many moves.
+
+## What's proved
+These hold after any series of calls, at any pace.
+- Settled, absorbed and moving tokens add up to those released.
+- A node's rotor, its traffic and its neighbors' arrivals are just what using its exits in turn gives.
+  `Network.new` keeps the exits, roles and rotors that it was given.
+- A place keeps as many of its arrivals as it has room for, and no more.
+- If two routers have the same network and the same releases, and no token is moving in either, their
+  counts, traffic and rotors are identical (proved.stet).
+- The fill order has each full place once, and nothing else.
+- A `release`, a `step` or a `send` that fails changes nothing, and a valid one isn't refused.
+
+A leap's answer is checked on every call, and a wrong one would panic. What's proved is that an answer
+which passes the check keeps those rules.
+
+## What's only tested
+Most of this is compared with a slow, plain model, on generated networks.
+- A run ends, and leaves only trapped tokens moving. Just those are reported as trapped.
+- The three paces also agree when tokens are trapped.
+- The fill order is in the right order, and `launch` reports the right ending.
+- A leap finds an answer that passes its check, and no call overflows.
+- Lattices link the right points, clusters are round, and spreads are even.
