@@ -149,3 +149,10 @@ internal spec fn Census.has_places_of(self, other: Census) -> Bool {
     place.capacity == other.places[at].capacity and place.absorbs == other.places[at].absorbs
   }
 }
+
+internal proof fn Census.total_bounds_each_place(self) {
+  claim every place in @places { place.tokens() <= @total() }
+
+  prove every place in @places { place.moving <= @moving }
+  prove every place in @places { place.resting <= @settled + @absorbed }
+}

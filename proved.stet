@@ -21,6 +21,10 @@ pub fn paces_agree(start: Router, pace: Pace) -> ProofOnly<Bool> {
   if singly.moving() > 0 or other.moving() > 0 { return proof_only(true) }
 
   proof stopped_routers_agree(singly, other)
+
+  // This shows that reading the counts can't overflow.
+  proof singly.ledger.census.total_bounds_each_place()
+  proof other.ledger.census.total_bounds_each_place()
   proof_only(agree(singly, other))
 }
 
