@@ -118,8 +118,6 @@ internal fn Census.exchange(edit self, incoming: [Int], outgoing: [Int]) {
   }
 
   for node in 0..incoming.size {
-    invariant @has_places_of(old self)
-    invariant @total() == (old self).total() + incoming[..node].sum() - outgoing[..node].sum()
     invariant every at, place in @places {
       if at < node {
         place.tokens() == (old @places)[at].tokens() + incoming[at] - outgoing[at]
@@ -152,7 +150,4 @@ internal spec fn Census.has_places_of(self, other: Census) -> Bool {
 
 internal proof fn Census.total_bounds_each_place(self) {
   claim every place in @places { place.tokens() <= @total() }
-
-  prove every place in @places { place.moving <= @moving }
-  prove every place in @places { place.resting <= @settled + @absorbed }
 }

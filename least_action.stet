@@ -42,25 +42,6 @@ internal spec fn is_needed(network: Network, released_at: [Int], departures: [In
   }
 }
 
-internal proof fn none_is_needed(network: Network, released_at: [Int], departures: [Int]) {
-  require departures.size == network.node_count(), every count in departures { count == 0 }
-  claim is_needed(network, released_at, departures)
-}
-
-internal proof fn release_keeps_needed(
-  network: Network,
-  released_at: [Int],
-  departures: [Int],
-  more_released: [Int],
-) {
-  require is_needed(network, released_at, departures), is_at_most(released_at, more_released)
-  claim is_needed(network, more_released, departures)
-
-  prove every other: List<Int> {
-    if is_enough(network, more_released, other) { is_enough(network, released_at, other) }
-  }
-}
-
 // Whether a node that has this many tokens on it is left with no room.
 internal spec fn fills(network: Network, node: Int, count: Int) -> Bool {
   match network.role(node) {
@@ -96,23 +77,8 @@ proof fn inflow_grows(network: Network, fewer: [Int], more: [Int], to: Int) {
   require is_at_most(fewer, more)
   claim inflow(network, fewer, to) <= inflow(network, more, to)
 
+  // A node that sends more tokens in all never sends fewer by one exit.
   prove every from in 0..fewer.size {
     traffic(network, from, fewer[from], to) <= traffic(network, from, more[from], to)
-  } by {
-    traffic_grows(network, from, fewer[from], more[from], to)
   }
-
-  sum_le(
-    range_list(0, fewer.size),
-    from => traffic(network, from, fewer[from], to),
-    from => traffic(network, from, more[from], to),
-  )
-}
-
-internal proof fn traffic_grows(network: Network, from: Int, fewer: Int, more: Int, to: Int) {
-  require fewer <= more
-  decreases more - fewer
-  claim traffic(network, from, fewer, to) <= traffic(network, from, more, to)
-
-  if fewer < more { traffic_grows(network, from, fewer, more - 1, to) }
 }

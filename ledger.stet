@@ -67,7 +67,6 @@ internal fn Ledger.new(take network: Network) -> Ledger {
   census = Census.new(List.filled_by(size, node => network.role(node)))
   rotors = List.filled_by(size, node => u32(network.first_rotor(node)))
   zeros = List.filled(size, 0)
-  proof least_action.none_is_needed(network, zeros, zeros)
   Ledger { network, census, released: 0, released_at: zeros, departures: zeros, rotors }
 }
 
@@ -78,7 +77,6 @@ internal fn Ledger.release(edit self, node: Int, count: Int) {
   @census.add(node, count)
   @released += count
   @released_at[node] += count
-  proof least_action.release_keeps_needed(@network, old @released_at, @departures, @released_at)
 }
 
 // Moves one token along one link, and returns the node that it comes to.
@@ -128,7 +126,6 @@ inline fn deal(edit census: Census, exits: [u32], first: Int, count: Int) -> Int
   var at = first
   for turn in 0..min(count, exits.size) {
     invariant at == rotor.turned(exits.size, first, turn)
-    invariant census.has_places_of(old census)
     invariant census.total() == (old census).total() + laps * turn + min(turn, extra)
     invariant every to, place in census.places {
       place.tokens()
@@ -138,7 +135,6 @@ inline fn deal(edit census: Census, exits: [u32], first: Int, count: Int) -> Int
     }
 
     census.add(exits[at], laps + Int(turn < extra))
-    proof rotor.one_more_turn(exits.size, first, turn)
     at = rotor.next(exits.size, at)
   }
 

@@ -56,7 +56,6 @@ pub fn Network.filled_by(node_count: Size, node_at: fn(Int) -> Node) -> Network 
   var junctions = List<Junction>(), roles = List<Role>(), targets = List<u32>()
   for number in 0..node_count {
     invariant junctions.size == number and roles.size == number
-    invariant every junction in junctions { junction.first + junction.degree <= targets.size }
     invariant every target in targets { target < node_count }
     invariant every done in 0..number {
       is_stored(node_at(done), junctions[done], roles[done], targets)

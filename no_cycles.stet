@@ -4,7 +4,7 @@
 // nodes leaders. They could only have had the tokens for that from each other, so each leader's
 // last exit goes to a leader. But then the one with the lowest rank doesn't lead down.
 
-import ./least_action { fills, is_at_most, is_enough, is_needed, left_at, traffic_grows }
+import ./least_action { fills, is_at_most, is_enough, is_needed, left_at }
 import ./ledger { traffic }
 import ./network { Network }
 import ./rotor
@@ -56,7 +56,6 @@ internal proof fn leap_keeps_needed(
   prove every other: List<Int> {
     if is_enough(network, released_at, other) { is_at_most(after, other) }
   } by {
-    prove is_at_most(before, other)
     spec race = Race { network, ours: after, other }
     leaders_feed_each_other(race, released_at)
     prove every node in 0..size { after[node] <= other[node] } by {
@@ -159,9 +158,6 @@ proof fn leaders_feed_each_other(race: Race, released_at: [Int]) {
     from => race.fed_by(from),
     to => race.fed_to(to),
   )
-  prove nodes.sum(from => race.fed_by(from) + Int(race.strays(from)))
-    == nodes.sum(from => race.fed_by(from)) + nodes.sum(from => Int(race.strays(from)))
-  prove nodes.sum(from => Int(race.strays(from))) <= 0
   prove every node in 0..size { not race.strays(node) } by {
     sum_without(nodes, node, from => Int(race.strays(from)))
   }
@@ -178,15 +174,6 @@ proof fn lead_was_fed(race: Race, released_at: [Int], to: Int) {
   claim race.lead(to) <= race.fed_to(to)
 
   if race.lead(to) > 0 {
-    prove every from in race.nodes() {
-      traffic(network, from, race.ours[from], to) - traffic(network, from, race.other[from], to)
-        <= race.fed(from, to)
-    } by {
-      if race.ours[from] <= race.other[from] {
-        traffic_grows(network, from, race.ours[from], race.other[from], to)
-      }
-    }
-
     sum_le(
       race.nodes(),
       from => traffic(network, from, race.ours[from], to)
@@ -207,10 +194,6 @@ proof fn feeds_at_most(race: Race, from: Int, start: Int, end: Int) {
 
   if start < end {
     feeds_at_most(race, from, start, end - 1)
-    prove every to in race.nodes() {
-      race.fed_between(from, start, end, to)
-        == race.fed_between(from, start, end - 1, to) + Int(to == last and race.lead(last) > 0)
-    }
 
     if race.lead(last) > 0 {
       sum_differs_at(

@@ -41,7 +41,6 @@ internal fn share(exits: [u32], rotor: Int, count: Int, to: Int) -> Int {
       == laps * sent(exits, rotor, turn, to) + sent(exits, rotor, min(turn, extra), to)
 
     if exits[at] == to { total += laps + Int(turn < extra) }
-    proof one_more_turn(exits.size, rotor, turn)
     at = next(exits.size, at)
   }
 
@@ -71,7 +70,6 @@ internal fn add_shares(edit totals: [Int], exits: [u32], rotor: Int, count: Int)
     }
 
     totals[exits[at]] += laps + Int(turn < extra)
-    proof one_more_turn(exits.size, rotor, turn)
     at = next(exits.size, at)
   }
 
@@ -114,11 +112,7 @@ internal proof fn turns_add_up(degree: Int, rotor: Int, first: Int, second: Int)
   spec between = turned(degree, rotor, first)
   claim turned(degree, between, second) == turned(degree, rotor, first + second)
 
-  if second > 0 {
-    turns_add_up(degree, rotor, first, second - 1)
-    one_more_turn(degree, between, second - 1)
-    one_more_turn(degree, rotor, first + second - 1)
-  }
+  if second > 0 { turns_add_up(degree, rotor, first, second - 1) }
 }
 
 // Every lap of the rotor sends the same tokens the same way.
