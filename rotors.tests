@@ -180,3 +180,20 @@ test "a hub that's sent more than an Int can count is refused at any pace" {
   router.release(20, max_count / 10 * 9)
   expect router.run(each(:in_batches, :in_one_leap)) fails :count_too_large
 }
+
+test "a run takes single tokens from the lowest node first, and moves those in pockets last" {
+  // Nodes 0 and 1 are a pocket, and nodes 2 and 3 each lead to a place on the way to the sink.
+  var router = Router.new(Network.new([
+    Node { exits: [1] },
+    Node { exits: [0], role: :settle(1) },
+    Node { exits: [5] },
+    Node { exits: [4] },
+    Node { exits: [6], role: :settle(1) },
+    Node { exits: [6], role: :settle(1) },
+    Node { role: :absorb },
+  ]))
+
+  for source in [3, 2, 0] { router.release(source) }
+  router.run(:singly)
+  expect router.fill_order() == [5, 4, 1]
+}

@@ -4,41 +4,34 @@ import ./model { Few, Model, NodeNumber, World, node_count }
 test "launched tokens do what the model's do, in the same order" (world: World) {
   var router = Router.new(Network.new(world.nodes())), model = Model.new(world.nodes())
   for (source, count) in world.releases {
-    for _ in 0..count {
-      before = model
-      model.launch(source)
-      match router.launch(source) {
-        :settled(at) =>
-          expect model.resting[at] > before.resting[at] and model.nodes[at].role != :absorb
-        :absorbed(at) =>
-          expect model.resting[at] > before.resting[at] and model.nodes[at].role == :absorb
-        :trapped(at) => expect model.trapped > before.trapped and router.moving_at(at) > 0
-      }
-    }
+    for _ in 0..count { expect router.launch(source) == model.launch(source) }
   }
 
   model.expect_same_as(router)
   expect router.fill_order() == model.fill_order
 }
 
-test "a run ends as the model does" (world: World, pace: Pace) {
+test "a run leaves every token where the model's run does, trapped or not" (world: World) {
+  var router = world.router(), model = world.model()
+  pace = each(Pace.all)
+  router.run(pace)
+  model.run_singly()
+  model.expect_same_as(router)
+  if pace == :singly { expect router.fill_order() == model.fill_order }
+}
+
+test "a run ends as launching each token would" (world: World, pace: Pace) {
   var router = world.router()
   router.run(pace)
-  model = world.model()
-  model.expect_same_as(router)
+  model = world.launched()
+  model.expect_same_end_as(router)
   if pace != :in_one_leap {
     expect router.fill_order().sorted() == model.fill_order.sorted()
   }
 }
 
 test "before a run, just the tokens with no path to rest are trapped" (world: World) {
-  router = world.router()
-  var model = Model.new(world.nodes())
-  for at in 0..model.nodes.size { model.resting[at] = router.resting_at(at) }
-  for at in 0..model.nodes.size {
-    reported = router.trapped().first_where(each => each.node == at)?.count else 0
-    expect reported == if model.can_rest(at) { 0 } else { router.moving_at(at) }
-  }
+  world.model().expect_same_as(world.router())
 }
 
 // Everything that a Router reports, apart from the order in which places filled.
@@ -78,8 +71,8 @@ test "batches sent by hand match single steps, and don't change the end" (
   }
 
   batched.run(pace)
-  model = world.model()
-  model.expect_same_as(batched)
+  model = world.launched()
+  model.expect_same_end_as(batched)
   if pace != :in_one_leap {
     expect batched.fill_order().sorted() == model.fill_order.sorted()
   }

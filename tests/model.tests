@@ -1,40 +1,74 @@
-// A slow and plain router, written from SPEC.md, and small networks to try it on.
+// A slow and plain router, written from SPEC.md and NOTES.md, and small networks to try it on.
 
-import rotors { Network, Node, Role, Router }
+import rotors { Network, Node, Outcome, Role, Router, Trapped }
 
 pub data Model {
   nodes: List<Node>,
   arrivals: List<Int>,
   resting: List<Int>,
+  moving: List<Int>,
   traffic: Map<(Int, Int), Int> = Map(),
   fill_order: List<Int> = [],
-  trapped: Int = 0,
 }
 
 pub fn Model.new(nodes: [Node]) -> Model {
-  Model { nodes, arrivals: List.filled(nodes.size, 0), resting: List.filled(nodes.size, 0) }
+  zeros = List.filled(nodes.size, 0)
+  Model { nodes, arrivals: zeros, resting: zeros, moving: zeros }
 }
 
-// Walks a new token until it rests, or has no path to a node where it could.
-pub fn Model.launch(edit self, source: Int) {
-  var at = source
-  @arrivals[at] += 1
-  while not @has_room(at) {
-    if not @can_rest(at) {
-      @trapped += 1
-      return
-    }
+pub fn Model.release(edit self, source: Int, count: Int) {
+  for _ in 0..count { _ = @arrive(source) }
+}
 
-    edit node = @nodes[at]
-    to = node.exits[node.rotor]
-    node.rotor = (node.rotor + 1) % node.exits.size
-    @traffic.increment((at, to))
-    @arrivals[to] += 1
-    at = to
+// Walks a new token until it rests, or is in a pocket where it can't.
+pub fn Model.launch(edit self, source: Int) -> Outcome {
+  var at = source
+  while not @arrive(at) {
+    if @is_in_pocket(at) and not @can_rest(at) { return :trapped(at) }
+    at = @leave(at)
+  }
+
+  if @nodes[at].role == :absorb { :absorbed(at) } else { :settled(at) }
+}
+
+pub fn Model.run_singly(edit self) {
+  is_in_pocket = List.filled_by(@nodes.size, at => @is_in_pocket(at))
+  for start in 0..@nodes.size {
+    while @moving[start] > 0 and not is_in_pocket[start] { @walk(start, to => is_in_pocket[to]) }
+  }
+
+  for start in 0..@nodes.size {
+    while @moving[start] > 0 and @can_rest(start) { @walk(start, _ => false) }
+  }
+}
+
+// Moves one token until it rests, or comes to a node where it has to wait.
+fn Model.walk(edit self, start: Int, must_wait: fn(Int) -> Bool) {
+  var at = @leave(start)
+  while not @arrive(at) and not must_wait(at) { at = @leave(at) }
+}
+
+// Takes a token off a node, and returns where it's going.
+fn Model.leave(edit self, from: Int) -> Int {
+  edit node = @nodes[from]
+  to = node.exits[node.rotor]
+  node.rotor = (node.rotor + 1) % node.exits.size
+  @moving[from] -= 1
+  @traffic.increment((from, to))
+  to
+}
+
+// Puts a token on a node, and returns whether it came to rest.
+fn Model.arrive(edit self, at: Int) -> Bool {
+  @arrivals[at] += 1
+  if not @has_room(at) {
+    @moving[at] += 1
+    return false
   }
 
   @resting[at] += 1
   if not @has_room(at) { @fill_order.push(at) }
+  true
 }
 
 fn Model.has_room(self, at: Int) -> Bool {
@@ -45,31 +79,62 @@ fn Model.has_room(self, at: Int) -> Bool {
   }
 }
 
-pub fn Model.can_rest(self, from: Int) -> Bool {
+// A node, and all that its exits lead to in any number of steps.
+fn Model.reach(self, from: Int) -> List<Int> {
   var found: List<Int> = [from], done = 0
   while done < found.size {
-    if @has_room(found[done]) { return true }
     for to in @nodes[found[done]].exits { found.push_unique(to) }
     done += 1
   }
 
-  false
+  found
 }
 
-// The model abandons a token as soon as it's trapped, and a Router may take it further. So the two
-// needn't agree on the moves at nodes that only trapped tokens are left to visit.
-pub fn Model.expect_same_as(self, router: Router) {
-  expect router.moving() == @trapped and router.trapped().sum(each => each.count) == @trapped
-  expect router.settled() + router.absorbed() == @resting.sum()
-  for at, node in @nodes {
-    expect router.resting_at(at) == @resting[at]
-    if @trapped > 0 and not @can_rest(at) { continue }
+pub fn Model.can_rest(self, from: Int) -> Bool { @reach(from).any(to => @has_room(to)) }
 
-    expect router.arrivals(at) == @arrivals[at] and router.rotor(at) == node.rotor
-    for to in 0..@nodes.size {
-      expect router.traffic(at, to) == (@traffic.get((at, to)) else 0)
-    }
+fn Model.is_in_pocket(self, at: Int) -> Bool {
+  @reach(at).all(to => @nodes[to].role != :absorb and @reach(to).has(at))
+}
+
+// Compares all that a Router reports, apart from the order in which places filled.
+pub fn Model.expect_same_as(self, router: Router) {
+  var trapped = List<Trapped>()
+  for at, count in @moving {
+    @expect_same_at(router, at)
+    if count > 0 and not @can_rest(at) { trapped.push(Trapped { node: at, count }) }
   }
+
+  expect router.trapped() == trapped
+  @expect_same_totals(router)
+}
+
+// For a Router that has finished by other moves than the model's. Those can leave trapped tokens in
+// other places, so the two needn't agree on the moves at nodes that only trapped tokens can visit.
+pub fn Model.expect_same_end_as(self, router: Router) {
+  expect router.trapped().sum(each => each.count) == @moving.sum()
+  @expect_same_totals(router)
+  for at, count in @resting {
+    expect router.resting_at(at) == count
+    if router.moving() == 0 or @can_rest(at) { @expect_same_at(router, at) }
+  }
+}
+
+fn Model.expect_same_totals(self, router: Router) {
+  var settled = 0, absorbed = 0
+  for at, count in @resting {
+    if @nodes[at].role == :absorb { absorbed += count } else { settled += count }
+  }
+
+  expect router.settled() == settled and router.absorbed() == absorbed
+  expect router.moving() == @moving.sum()
+}
+
+fn Model.expect_same_at(self, router: Router, at: Int) {
+  sent = List.filled_by(@nodes.size, to => @traffic.get((at, to)) else 0)
+  expect router.arrivals(at) == @arrivals[at] and router.departures(at) == sent.sum()
+  expect router.resting_at(at) == @resting[at] and router.moving_at(at) == @moving[at]
+  expect router.rotor(at) == @nodes[at].rotor
+  expect List.filled_by(@nodes.size, to => router.traffic(at, to)) == sent
 }
 
 // There are few nodes, so that generated exits often form loops and pockets.
@@ -102,11 +167,18 @@ pub fn World.router(self) -> Router {
   router
 }
 
-// Returns a Model in which all of the tokens have been launched.
+// The same, as a Model.
 pub fn World.model(self) -> Model {
   var model = Model.new(@nodes())
+  for (source, count) in @releases { model.release(source, count) }
+  model
+}
+
+// Returns a Model in which all of the tokens have been launched.
+pub fn World.launched(self) -> Model {
+  var model = Model.new(@nodes())
   for (source, count) in @releases {
-    for _ in 0..count { model.launch(source) }
+    for _ in 0..count { _ = model.launch(source) }
   }
 
   model
