@@ -30,6 +30,10 @@
 - `traffic` adds up all of a node's exits that lead to the same node.
 - A token that bounces off a lattice's edge uses that exit's turn, and arrives at its own node again.
 - `run(:singly)` starts from the lowest node, and finishes the moves outside pockets first.
+- `run(:in_batches)` does too. It then serves nodes in the order in which tokens came to wait there,
+  and follows a lone token until it meets others.
+- A batch is delivered an exit at a time, beginning at the rotor. So a `send` can fill places in
+  another order than as many calls of `step` would.
 - A `run` or a `launch` that fails at the limit of 10^18 keeps the moves that it has made.
 - A network has at most 2^30 nodes and 2^30 exits, which is the graph library's limit.
 - A call that moves or releases tokens fails on a node that doesn't exist. One that only reads, and

@@ -197,3 +197,17 @@ test "a run takes single tokens from the lowest node first, and moves those in p
   router.run(:singly)
   expect router.fill_order() == [5, 4, 1]
 }
+
+test "a batch fills places an exit at a time, beginning at the rotor" {
+  var sent = Router.new(Network.new([
+    Node { exits: [1, 2], rotor: 1 },
+    Node { role: :settle(1) },
+    Node { role: :settle(2) },
+  ]))
+
+  sent.release(0, 3)
+  var stepped = copy sent
+  sent.send(0, 3)
+  for _ in 0..3 { _ = stepped.step(0) }
+  expect sent.fill_order() == [2, 1] and stepped.fill_order() == [1, 2]
+}

@@ -15,9 +15,9 @@ test "a run leaves every token where the model's run does, trapped or not" (worl
   var router = world.router(), model = world.model()
   pace = each(Pace.all)
   router.run(pace)
-  model.run_singly()
+  if pace == :in_batches { model.run_in_batches() } else { model.run_singly() }
   model.expect_same_as(router)
-  if pace == :singly { expect router.fill_order() == model.fill_order }
+  if pace != :in_one_leap { expect router.fill_order() == model.fill_order }
 }
 
 test "a run ends as launching each token would" (world: World, pace: Pace) {

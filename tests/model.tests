@@ -42,6 +42,47 @@ pub fn Model.run_singly(edit self) {
   }
 }
 
+pub fn Model.run_in_batches(edit self) {
+  is_in_pocket = List.filled_by(@nodes.size, at => @is_in_pocket(at))
+  @send_all_but(List.filled(@nodes.size, 0), is_in_pocket)
+  @send_all_but(List.filled_by(@nodes.size, at => @surplus(at)), List.filled(@nodes.size, false))
+}
+
+// Leaves `held` tokens on each node, and all of them on a node that's stopped.
+fn Model.send_all_but(edit self, held: [Int], is_stopped: [Bool]) {
+  var queue = List.filled_by(@nodes.size, at => at)
+  queue.retain(at => @moving[at] > held[at] and not is_stopped[at])
+  while not queue.is_empty() {
+    from = queue.remove(0)
+    count = @moving[from] - held[from]
+    if count == 1 {
+      @walk(from, to => is_stopped[to] or queue.has(to))
+      continue
+    }
+
+    for to in @send(from, count) {
+      if @moving[to] > held[to] and not is_stopped[to] { queue.push_unique(to) }
+    }
+  }
+}
+
+// How many of the tokens at a node of a pocket are too many, once those at lower nodes have room.
+fn Model.surplus(self, at: Int) -> Int {
+  pocket = @reach(at)
+  room = pocket.sum(to => if @nodes[to].role is :settle(size) { size - @resting[to] } else { 0 })
+  wanted = pocket.filter(to => to <= at).sum(to => @moving[to])
+  (wanted - room).clamp(0, @moving[at])
+}
+
+// Delivers a batch an exit at a time, and returns where each of its tokens went.
+pub fn Model.send(edit self, from: Int, count: Int) -> List<Int> {
+  degree = @nodes[from].exits.size
+  turns = List.filled_by(count, turn => (turn % degree, @leave(from)))
+  targets = turns.sorted_by(((exit, _)) => exit).map(((_, to)) => to)
+  for to in targets { _ = @arrive(to) }
+  targets
+}
+
 // Moves one token until it rests, or comes to a node where it has to wait.
 fn Model.walk(edit self, start: Int, must_wait: fn(Int) -> Bool) {
   var at = @leave(start)
