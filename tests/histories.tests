@@ -1,0 +1,90 @@
+// Series of calls on crowded networks, compared with the model after each call.
+//
+// A generated World seldom has tokens competing for a pocket's room, or a run that follows other
+// moves. These are drawn so that both are common.
+
+import random { Rng }
+import rotors { Network, Node, Pace, Role, Router }
+import ./model { Model }
+
+type Call = release | step | send | launch | run
+type Shape = tangled | downhill | two_way
+
+fn draw<T: Copy>(edit rng: Rng, choices: [T]) -> T { choices[rng.below(choices.size)] }
+
+fn draw_nodes(edit rng: Rng, shape: Shape) -> List<Node> {
+  size = 2 + rng.below(8)
+  var nodes = List.filled_by(size, _ => {
+    role: Role = match rng.below(12) {
+      0 => :absorb
+      1..=5 => :pass
+      else => :settle(rng.below(5))
+    }
+
+    Node { role }
+  })
+
+  for _ in 0..size + rng.below(2 * size) {
+    (from, to) = (rng.below(size), rng.below(size))
+    match shape {
+      :tangled => nodes[from].exits.push(to)
+
+      // No link leads back to an earlier group of three, which makes for several pockets.
+      :downhill => nodes[from].exits.push(min(max(to / 3, from / 3) * 3 + to % 3, size - 1))
+      :two_way => {
+        nodes[from].exits.push(to)
+        nodes[to].exits.push(from)
+      }
+    }
+  }
+
+  for edit node in nodes { node.rotor = rng.below(max(node.exits.size, 1)) }
+  nodes
+}
+
+fn expect_same_history(edit rng: Rng, shape: Shape, paces: [Pace]) {
+  nodes = draw_nodes(edit rng, shape)
+  var router = Router.new(Network.new(nodes)), model = Model.new(nodes), may_have_leapt = false
+  for _ in 0..16 {
+    at = rng.below(nodes.size)
+    movable = if nodes[at].exits.is_empty() { 0 } else { model.moving[at] }
+    match draw(edit rng, [Call.release, :release, :release, :step, :send, :launch, :run]) {
+      :release => {
+        count = rng.below(8)
+        router.release(at, count)
+        model.release(at, count)
+      }
+      :step => if movable > 0 { expect [router.step(at)] == model.send(at, 1) }
+      :send => {
+        count = rng.below(movable + 1)
+        router.send(at, count)
+        _ = model.send(at, count)
+      }
+      :launch => expect router.launch(at) == model.launch(at)
+      :run => {
+        pace = draw(edit rng, paces)
+        router.run(pace)
+        if pace == :singly { model.run_singly() } else { model.run_in_batches() }
+        if pace == :in_one_leap { may_have_leapt = true }
+      }
+    }
+
+    model.expect_same_as(router)
+
+    // A leap that falls back on batches has their order, and one that doesn't mustn't make one up.
+    order = router.fill_order() catch _ {
+      expect may_have_leapt
+      continue
+    }
+
+    expect order == model.fill_order
+  }
+}
+
+test "any series of calls gives the model's counts and fill order" (seed: u64) {
+  var rng = random.new(seed)
+  for shape in Shape.all {
+    for _ in 0..4 { expect_same_history(edit rng, shape, [:singly, :in_batches]) }
+    expect_same_history(edit rng, shape, Pace.all)
+  }
+}
