@@ -44,6 +44,8 @@ pub type Lattice {
   pub readonly depth: Int,
   pub readonly edge: Edge,
 }
+  claim @width >= 1 and @height >= 1 and @depth >= 1
+  claim @width * @height * @depth < network.max_size
 
 pub data BadSize { width: Int, height: Int, depth: Int }
 
@@ -54,6 +56,15 @@ BadSize is Shown {
 // Fails if a size is less than 1, or there would be more points than a network can have.
 pub fn Lattice.new(width: Int, height: Int = 1, depth: Int = 1, edge: Edge = :absorb) -> Lattice
     fails BadSize {
+  claim succeeds
+    == (width >= 1 and height >= 1 and depth >= 1 and width * height * depth < network.max_size)
+  claim if succeeds {
+    result.width == width
+      and result.height == height
+      and result.depth == depth
+      and result.edge == edge
+  }
+
   point_count = width.checked_mul(height) else fail BadSize { width, height, depth }
   if width < 1 or height < 1 or depth < 1 or point_count > (network.max_size - 1) / depth {
     fail BadSize { width, height, depth }
@@ -64,14 +75,41 @@ pub fn Lattice.new(width: Int, height: Int = 1, depth: Int = 1, edge: Edge = :ab
 
 // Builds the network, asking `cell_at` about each point in the order of their nodes.
 pub fn Lattice.network(self, cell_at: fn(Point) -> Cell) -> Network fails NetworkError {
+  claim if succeeds {
+    result.node_count() == @point_count() + Int(@edge == :absorb)
+      and (@edge != :absorb or result.role(@point_count()) == :absorb)
+  }
+
+  claim if succeeds {
+    every node in 0..@point_count() {
+      @point(node) is some(point) and @has_built(result, node, point, cell_at(point))
+    }
+  }
+
   Network.filled_by(@point_count() + Int(@edge == :absorb), node => {
     point = @point(node) else return Node { role: :absorb }
     cell = cell_at(point)
-    Node { exits: cell.steps.map(step => @target(point, step)), role: cell.role, rotor: cell.rotor }
+    Node { exits: @targets(point, cell.steps), role: cell.role, rotor: cell.rotor }
   })
 }
 
+fn Lattice.targets(self, from: Point, steps: [Point]) -> List<Int> {
+  proved require @contains(from.x, from.y, from.z)
+  claim result.size == steps.size and every at, step in steps { @leads_to(from, step, result[at]) }
+  claim never panics
+
+  steps.map(step => @target(from, step))
+}
+
 fn Lattice.target(self, from: Point, step: Point) -> Int {
+  proved require @contains(from.x, from.y, from.z)
+  claim @leads_to(from, step, result)
+  claim never panics
+
+  proof wraps_alike(from.x, step.x, @width)
+  proof wraps_alike(from.y, step.y, @height)
+  proof wraps_alike(from.z, step.z, @depth)
+
   // The steps are compared and reduced before they're added, so that none is too long.
   stays_inside = -from.x <= step.x < @width - from.x
     and -from.y <= step.y < @height - from.y
@@ -96,12 +134,19 @@ pub fn Lattice.point_count(self) -> Int { @width * @height * @depth }
 // The node at a point, which has to be on the lattice. They're numbered row by row from 0.
 pub fn Lattice.node(self, x: Int, y: Int = 0, z: Int = 0) -> Int {
   require 0 <= x < @width, 0 <= y < @height, 0 <= z < @depth
+  claim @is_at(result, x, y, z) and @point(result) == Point { x, y, z }
 
   (z * @height + y) * @width + x
 }
 
 // A node's point, or none if it isn't on the lattice.
 pub fn Lattice.point(self, node: Int) -> Point? {
+  claim (result is not none) == (0 <= node < @width * @height * @depth)
+  claim if result is some(point) {
+    @contains(point.x, point.y, point.z)
+      and node == (point.z * @height + point.y) * @width + point.x
+  }
+
   if not 0 <= node < @point_count() { return none }
 
   row = node / @width
@@ -114,4 +159,39 @@ pub fn Lattice.center(self) -> Int { @node(@width / 2, @height / 2, @depth / 2) 
 // The sink that takes tokens which step off the lattice, if its edge absorbs them.
 pub fn Lattice.outside(self) -> Int? {
   if @edge == :absorb { @point_count() } else { none }
+}
+
+pub spec fn Lattice.contains(self, x: Int, y: Int, z: Int) -> Bool {
+  0 <= x < @width and 0 <= y < @height and 0 <= z < @depth
+}
+
+// Whether a step from a point ends at the node `to`.
+pub spec fn Lattice.leads_to(self, from: Point, step: Point, to: Int) -> Bool {
+  (x, y, z) = (from.x + step.x, from.y + step.y, from.z + step.z)
+  if @contains(x, y, z) { return @is_at(to, x, y, z) }
+
+  match @edge {
+    :absorb => to == @width * @height * @depth
+    :bounce => @is_at(to, from.x, from.y, from.z)
+    :wrap => @is_at(to, x.floor_mod(@width), y.floor_mod(@height), z.floor_mod(@depth))
+  }
+}
+
+pub spec fn Lattice.is_at(self, node: Int, x: Int, y: Int, z: Int) -> Bool {
+  node == (z * @height + y) * @width + x
+}
+
+// Whether a point's node has its cell's role and rotor, and an exit for each of its steps.
+pub spec fn Lattice.has_built(self, built: Network, node: Int, point: Point, cell: Cell) -> Bool {
+  built.has(node)
+    and built.role(node) == cell.role
+    and built.first_rotor(node) == cell.rotor
+    and built.exits(node).size == cell.steps.size
+    and every at, step in cell.steps { @leads_to(point, step, built.exits(node)[at]) }
+}
+
+// Reducing a step before it's added doesn't change where it wraps round to.
+proof fn wraps_alike(at: Int, step: Int, size: Int) {
+  require 0 <= at < size
+  claim (at + step.floor_mod(size)) % size == (at + step).floor_mod(size)
 }

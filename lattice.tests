@@ -62,3 +62,42 @@ test "a lattice that's empty or too large is refused" {
   expect Lattice.new(2, 2, each(0, Int.max_value())) fails BadSize { .. }
   expect Lattice.new(1 << 40, 1 << 40) fails BadSize { .. }
 }
+
+test "every short step from every point of a block leads where its edge says" {
+  edge = each(Edge.all)
+  block = Lattice.new(each(1, 4), each(1, 3), each(1, 2, 3), edge)
+  var points = List<(Int, Int, Int)>(), steps = List<Point>()
+  for z in 0..block.depth {
+    for y in 0..block.height {
+      for x in 0..block.width { points.push((x, y, z)) }
+    }
+  }
+
+  for x in -5..=5 {
+    for y in -4..=4 {
+      for z in -4..=4 { steps.push(Point { x, y, z }) }
+    }
+  }
+
+  built = block.network(_ => Cell { steps })
+  for node, (x, y, z) in points {
+    for exit, step in steps {
+      to = (x + step.x, y + step.y, z + step.z)
+      wrapped =
+        (to.0.floor_mod(block.width), to.1.floor_mod(block.height), to.2.floor_mod(block.depth))
+      expected = points.find(to) else match edge {
+        :absorb => points.size
+        :bounce => node
+        :wrap => points.find(wrapped) else panic("a wrapped point is on the block")
+      }
+
+      expect built.exits(node)[exit] == expected
+    }
+  }
+}
+
+test "the largest lattice leaves a node for the outside" {
+  expect Lattice.new((1 << 30) - 1).outside() == (1 << 30) - 1
+  expect Lattice.new(1024, 1024, 1023).point_count() == 1024 * 1024 * 1023
+  expect Lattice.new(1024, 1024, 1024) fails BadSize { .. }
+}

@@ -51,6 +51,11 @@ pub fn Network.new(nodes: [Node]) -> Network fails NetworkError {
 
 // Builds a network without holding all of its Nodes in memory at once.
 pub fn Network.filled_by(node_count: Size, node_at: fn(Int) -> Node) -> Network fails NetworkError {
+  claim if succeeds {
+    result.node_count() == node_count
+      and every number in 0..node_count { result.keeps(number, node_at(number)) }
+  }
+
   if node_count > max_size { fail :too_large }
 
   var junctions = List<Junction>(), roles = List<Role>(), targets = List<u32>()
