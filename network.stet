@@ -42,6 +42,10 @@ pub type Network { junctions: List<Junction>, roles: List<Role>, targets: List<u
   }
 
 pub fn Network.new(nodes: [Node]) -> Network fails NetworkError {
+  claim succeeds
+    == (nodes.size <= max_size
+      and nodes.sum(node => node.exits.size) <= max_size
+      and every node in nodes { node.is_valid(nodes.size) })
   claim if succeeds {
     result.node_count() == nodes.size and every number, node in nodes { result.keeps(number, node) }
   }
@@ -61,6 +65,9 @@ pub fn Network.filled_by(node_count: Size, node_at: fn(Int) -> Node) -> Network 
   var junctions = List<Junction>(), roles = List<Role>(), targets = List<u32>()
   for number in 0..node_count {
     invariant junctions.size == number and roles.size == number
+    invariant targets.size == range_list(0, number).sum(done => node_at(done).exits.size)
+      and targets.size <= max_size
+    invariant every done in 0..number { node_at(done).is_valid(node_count) }
     invariant every target in targets { target < node_count }
     invariant every done in 0..number {
       is_stored(node_at(done), junctions[done], roles[done], targets)
@@ -108,6 +115,13 @@ pub fn Network.first_rotor(self, node: Int) -> Int {
   require @has(node)
 
   @junctions[node].rotor
+}
+
+// Whether a node can be part of a network that has this many.
+pub spec fn Node.is_valid(self, node_count: Int) -> Bool {
+  (@rotor == 0 or 0 <= @rotor < @exits.size)
+    and not (@role is :settle(room) and room < 0)
+    and every target in @exits { 0 <= target < node_count }
 }
 
 // Whether a node has just the exits, the role and the rotor that it was given.
