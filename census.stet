@@ -48,6 +48,7 @@ internal type Census {
   claim @moving == @places.sum(place => place.moving)
   claim every node in @fill_order { 0 <= node < @places.size }
   claim every node, place in @places { @fill_order.count_of(node) == Int(place.has_filled()) }
+  claim every method { @follows(old self) }
 
 internal fn Census.new(roles: [Role]) -> Census {
   proved require every role in roles {
@@ -134,6 +135,13 @@ internal fn Census.exchange(edit self, incoming: [Int], outgoing: [Int]) {
 }
 
 internal spec fn Census.total(self) -> Int { @settled + @absorbed + @moving }
+
+// Whether every token that was resting still is, and the fill order has only grown at its end.
+internal spec fn Census.follows(self, before: Census) -> Bool {
+  @has_places_of(before)
+    and before.fill_order.is_prefix_of(@fill_order)
+    and every at, place in @places { place.resting >= before.places[at].resting }
+}
 
 // Whether this is `before` with `count` more tokens on one node.
 internal spec fn Census.has_gained(self, before: Census, node: Int, count: Int) -> Bool {

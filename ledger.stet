@@ -48,6 +48,9 @@ internal type Ledger {
   // No token has made a move that another order of moves could have spared it.
   claim least_action.is_needed(@network, @released_at, @departures)
 
+  // Nothing is ever undone.
+  claim every method { @follows(old self) }
+
 // How many of the first `count` tokens to leave one node go to another.
 internal spec fn traffic(network: Network, from: Int, count: Int, to: Int) -> Int {
   if not 0 <= from < network.node_count() { return 0 }
@@ -116,7 +119,7 @@ inline fn deal(edit census: Census, exits: [u32], first: Int, count: Int) -> Int
   proved require 0 <= first < exits.size and count >= 0
   proved require every to in exits { to < census.places.size }
   claim result == rotor.turned(exits.size, first, count)
-  claim census.has_places_of(old census) and census.total() == (old census).total() + count
+  claim census.follows(old census) and census.total() == (old census).total() + count
   claim every to, place in census.places {
     place.tokens() == (old census).places[to].tokens() + rotor.sent(exits, first, count, to)
   }
@@ -206,6 +209,14 @@ internal inline fn Ledger.can_send(self, from: Int, count: Int) -> Bool {
     and not @network.exits(from).is_empty()
     and 0 < count <= @census.places[from].moving
     and count <= max_count - @departures[from]
+}
+
+// Whether this has all the releases, moves and resting tokens of `before`, and its fill order.
+internal spec fn Ledger.follows(self, before: Ledger) -> Bool {
+  @network == before.network
+    and @census.follows(before.census)
+    and least_action.is_at_most(before.released_at, @released_at)
+    and least_action.is_at_most(before.departures, @departures)
 }
 
 // Whether two ledgers are for the same network, and have had as many tokens released at each node.

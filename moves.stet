@@ -15,7 +15,7 @@ internal data Overflow {}
 // Takes each token all the way before it moves the next.
 internal fn singly(edit ledger: Ledger, held: [Int]) fails Overflow {
   require held.size == ledger.network.node_count()
-  claim ledger.has_same_releases(old ledger)
+  claim ledger.has_same_releases(old ledger) and ledger.follows(old ledger)
 
   for start in 0..held.size {
     while spare(ledger, held, start) > 0 {
@@ -32,7 +32,7 @@ internal fn singly(edit ledger: Ledger, held: [Int]) fails Overflow {
 // tokens at once.
 internal fn in_batches(edit ledger: Ledger, held: [Int]) fails Overflow {
   require held.size == ledger.network.node_count()
-  claim ledger.has_same_releases(old ledger)
+  claim ledger.has_same_releases(old ledger) and ledger.follows(old ledger)
 
   var is_queued = List.filled_by(held.size, node => spare(ledger, held, node) > 0)
   var queue = Deque<u32>()
@@ -77,7 +77,7 @@ internal fn in_batches(edit ledger: Ledger, held: [Int]) fails Overflow {
 // overflow, it does nothing and returns false.
 internal fn in_one_leap(edit ledger: Ledger, held: [Int], pockets: Pockets) -> Bool {
   require held.size == ledger.network.node_count()
-  claim ledger.has_same_releases(old ledger)
+  claim ledger.has_same_releases(old ledger) and ledger.follows(old ledger)
 
   is_end =
     List.filled_by(held.size, node => ledger.census.places[node].absorbs or held[node] == endless)

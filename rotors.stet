@@ -66,9 +66,15 @@ pub type Router {
   pockets: Pockets,
   knows_fill_order: Bool = true,
 }
+  // No token that has come to rest moves again, and a place that fills later is listed later.
+  claim every method { @ledger.follows(old @ledger) }
+
+  // Only a leap loses the fill order, and it can't be found again.
+  claim every method except [run, move_all_but] { @knows_fill_order == old @knows_fill_order }
 
 pub fn Router.new(take network: Network) -> Router {
   claim result.network() == old network and result.released() == 0
+  claim result.knows_fill_order
 
   pockets = Pockets.new(network)
   Router { ledger: Ledger.new(network), pockets }
@@ -103,7 +109,8 @@ pub fn Router.step(edit self, from: Int) -> Int fails MoveError {
 // Moves a batch of tokens along one link each. It gives the same counts as that many calls of
 // `step`, in a time that doesn't grow with the batch.
 pub fn Router.send(edit self, from: Int, count: Int) fails MoveError {
-  claim if count != 0 { succeeds == (old @ledger).can_send(from, count) }
+  claim succeeds
+    == if count == 0 { @network().has(from) } else { (old @ledger).can_send(from, count) }
   claim if fails { identical(self, old self) } else { @ledger.has_sent(old @ledger, from, count) }
 
   @check_send(from, count)
@@ -132,6 +139,9 @@ pub fn Router.launch(edit self, source: Int) -> Outcome fails MoveError {
 // keeps the moves that it has made.
 pub fn Router.run(edit self, pace: Pace = :in_batches) fails MoveError {
   claim @ledger.has_same_releases(old @ledger)
+  claim if pace != :in_one_leap or not old @knows_fill_order {
+    @knows_fill_order == old @knows_fill_order
+  }
 
   // Tokens wait where they enter a pocket until all have come. Which of them get its room then
   // doesn't depend on the order in which they came.
@@ -255,6 +265,7 @@ pub fn Router.rotor(self, node: Int) -> Int {
 // The places that are full of settled tokens, in the order in which they filled.
 pub fn Router.fill_order(self) -> [Int] fails OrderSkipped {
   claim succeeds == @knows_fill_order
+  claim if succeeds { result == @ledger.census.fill_order }
   claim if succeeds {
     every node in 0..@network().node_count() {
       result.count_of(node)
