@@ -13,6 +13,9 @@ internal fn Place.room(self) -> Int { @capacity - @resting }
 
 internal fn Place.has_filled(self) -> Bool { @capacity > 0 and @resting == @capacity }
 
+// Whether no more tokens can rest here. Claims use this, so that they don't trust `has_room`.
+internal spec fn Place.is_full(self) -> Bool { not @absorbs and @resting >= @capacity }
+
 internal spec fn Place.tokens(self) -> Int { @resting + @moving }
 
 // A place is never over its capacity, and a token only moves on from one that has no room.

@@ -5,6 +5,7 @@ pub module
 import ./ledger { Ledger }
 import ./moves
 import ./network
+import ./reach
 import ./rotor
 import ./traps { Pockets }
 
@@ -196,15 +197,48 @@ pub fn Router.moving(self) -> Int { @ledger.census.moving }
 // The moving tokens that have no path to a sink or to a place with room, in order of their nodes.
 // It searches the whole network, unless no token is moving.
 pub fn Router.trapped(self) -> List<Trapped> {
+  claim every trap in result {
+    @network().has(trap.node) and @is_trapped_at(trap.node) and trap.count == @moving_at(trap.node)
+  }
+
+  claim every node in 0..@network().node_count() {
+    if @is_trapped_at(node) {
+      any trap in result { trap.node == node }
+    }
+  }
+
+  claim every at in 1..result.size { result[at - 1].node < result[at].node }
+
   if @moving() == 0 { return [] }
 
-  can_rest = traps.can_reach_rest(@network(), @ledger.census.places)
+  can_rest = reach.can_reach_rest(@network(), @ledger.census.places)
   var found = List<Trapped>()
   for node, place in @ledger.census.places {
+    invariant every trap in found {
+      0 <= trap.node < node and @is_trapped_at(trap.node) and trap.count == @moving_at(trap.node)
+    }
+
+    invariant every done in 0..node {
+      if @is_trapped_at(done) {
+        any trap in found { trap.node == done }
+      }
+    }
+
+    invariant every at in 1..found.size { found[at - 1].node < found[at].node }
+
     if place.moving > 0 and not can_rest[node] { found.push(Trapped { node, count: place.moving }) }
   }
 
   found
+}
+
+// Whether some path of exits leads from a node to a sink, or to a place with room.
+pub spec fn Router.can_rest_from(self, node: Int) -> Bool {
+  reach.can_rest(@network(), @ledger.census.places, node)
+}
+
+pub spec fn Router.is_trapped_at(self, node: Int) -> Bool {
+  @network().has(node) and @moving_at(node) > 0 and not @can_rest_from(node)
 }
 
 // The tokens that have settled at a node, or that it has absorbed.

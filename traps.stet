@@ -75,8 +75,3 @@ internal fn Pockets.is_full_at(edit self, node: Int, places: [Place]) -> Bool {
   while unfilled.last() is some(member) and not places[member].has_room() { _ = unfilled.pop() }
   unfilled.is_empty()
 }
-
-// For each node, whether a token there could still reach a place that has room for it.
-internal fn can_reach_rest(network: Network, places: [Place]) -> List<Bool> {
-  links_of(network).ancestors(places.map(place => place.has_room()))
-}
