@@ -162,3 +162,18 @@ internal spec fn Census.has_places_of(self, other: Census) -> Bool {
 internal proof fn Census.total_bounds_each_place(self) {
   claim every place in @places { place.tokens() <= @total() }
 }
+
+// One more token on a node rests there if it had room, and is moving otherwise.
+internal proof fn Census.gains_one(self, before: Census, node: Int) {
+  require 0 <= node < @places.size, @has_gained(before, node, 1)
+
+  spec rests = not before.places[node].is_full()
+  claim every at, place in @places {
+    place.resting == before.places[at].resting + Int(at == node and rests)
+      and place.moving == before.places[at].moving + Int(at == node and not rests)
+  }
+
+  claim @moving == before.moving + Int(not rests)
+
+  prove @places == before.places.with_item_at(node, @places[node])
+}

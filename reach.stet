@@ -4,7 +4,7 @@ import ./census { Place }
 import ./inlets { Inlets }
 import ./network { Network }
 
-spec data Steps { count: Int }
+internal spec data Steps { count: Int }
 
 // Whether some path of exits leads from a node to a sink, or to a place with room. A token is
 // trapped if it's moving at a node of which this is false.

@@ -8,6 +8,7 @@ import ./network
 import ./reach
 import ./rotor
 import ./traps { Pockets }
+import ./walk
 
 pub type Network = network.Network
 pub type Node = network.Node
@@ -49,6 +50,12 @@ pub type Pace =
 // How a token's walk ended, and at which node.
 pub type Outcome = settled(Int) | absorbed(Int) | trapped(Int)
 
+pub spec fn Outcome.node(self) -> Int {
+  match self {
+    :settled(node) | :absorbed(node) | :trapped(node) => node
+  }
+}
+
 // Moving tokens at a node from which no resting place can be reached.
 pub data Trapped { node: Int, count: Int }
 
@@ -67,6 +74,8 @@ pub type Router {
   pockets: Pockets,
   knows_fill_order: Bool = true,
 }
+  claim @pockets.fit(@ledger.network, @ledger.census.places)
+
   // No token that has come to rest moves again, and a place that fills later is listed later.
   claim every method { @ledger.follows(old @ledger) }
 
@@ -122,18 +131,62 @@ pub fn Router.send(edit self, from: Int, count: Int) fails MoveError {
 pub fn Router.launch(edit self, source: Int) -> Outcome fails MoveError {
   claim @network() == (old self).network()
   claim if succeeds { @ledger.has_released(old @ledger, source, 1) }
+  claim if succeeds { @has_launched(old self, result) }
+
+  // The only moves are those of one walk from the source.
+  claim if succeeds {
+    walk.leads(@network(), (old @ledger).departures, source, @ledger.departures, result.node())
+  }
+
+  // It's refused as a release would be, or else fails only at the limit.
+  claim if not @network().has(source) or (old self).released() == max_count {
+    fails and identical(self, old self)
+  } else {
+    succeeds or @has_met_limit()
+  }
 
   moving_before = @moving()
   @release(source)
 
   var at = source
+  spec var steps = 0
   while @moving() > moving_before {
-    if @pockets.is_full_at(at, @ledger.census.places) { return :trapped(at) }
+    invariant @network().has(at) and @ledger.census.has_gained((old @ledger).census, at, 1)
+    invariant steps >= 0
+      and walk.after(@network(), (old @ledger).departures, source, steps)
+        == walk.Walker { at, departures: @ledger.departures }
+
+    proof @ledger.census.gains_one((old @ledger).census, at)
+    if @pockets.is_full_at(at, @ledger.network, @ledger.census.places) { return :trapped(at) }
     if @departures(at) == max_count { fail :count_too_large }
     at = @ledger.step(at)
+    spec steps += 1
   }
 
+  proof @ledger.census.gains_one((old @ledger).census, at)
   if @network().role(at) == :absorb { :absorbed(at) } else { :settled(at) }
+}
+
+// Whether this is `before` with one more token, which is where and as the outcome says.
+pub spec fn Router.has_launched(self, before: Router, outcome: Outcome) -> Bool {
+  end = outcome.node()
+  rests = outcome is not :trapped(_)
+  @network() == before.network()
+    and @network().has(end)
+    and match outcome {
+      :settled(_) => @network().role(end) is :settle(_)
+      :absorbed(_) => @network().role(end) == :absorb
+      :trapped(_) => @is_trapped_at(end)
+    }
+    and every node in 0..@network().node_count() {
+      @resting_at(node) == before.resting_at(node) + Int(node == end and rests)
+        and @moving_at(node) == before.moving_at(node) + Int(node == end and not rests)
+    }
+}
+
+// Whether some node can't send all of its moving tokens without passing max_count.
+pub spec fn Router.has_met_limit(self) -> Bool {
+  any node in 0..@network().node_count() { @departures(node) + @moving_at(node) > max_count }
 }
 
 // Moves every token until it rests or is trapped. If a count would pass max_count, it fails, and

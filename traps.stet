@@ -8,6 +8,7 @@ import graph { Graph }
 import ./census { Place }
 import ./ledger { endless }
 import ./network { Network }
+import ./reach
 
 internal type Pockets {
   // Each node's pocket, if it's in one.
@@ -16,24 +17,92 @@ internal type Pockets {
   // For each pocket, the members that weren't yet full when it was last looked at.
   unfilled: List<List<u32>>,
 }
+  claim every pocket in @pocket_of {
+    if pocket is some(number) { number < @unfilled.size }
+  }
+  claim every number, members in @unfilled {
+    every node in members { @is_in(node, number) }
+  }
+
+internal spec fn Pockets.is_in(self, node: Int, pocket: Int) -> Bool {
+  0 <= node < @pocket_of.size and @pocket_of[node] is some(number) and number == pocket
+}
+
+// Whether no pocket has a way out or a sink, and none has lost sight of a member that has room.
+internal spec fn Pockets.fit(self, network: Network, places: [Place]) -> Bool {
+  @pocket_of.size == network.node_count()
+    and places.size == network.node_count()
+    and every node, pocket in @pocket_of {
+      if pocket is some(number) {
+        network.role(node) != :absorb
+          and (places[node].is_full() or any member in @unfilled[number] { member == node })
+          and every to in network.exits(node) { @is_in(to, number) }
+      }
+    }
+}
 
 internal fn Pockets.new(network: Network) -> Pockets {
-  links = links_of(network)
-  components = links.strongly_connected_components()
-  var pocket_of = List<u32?>.filled(network.node_count(), none), unfilled = List<List<u32>>()
-  for component in 0..components.count {
-    members = components.members(component)
-    is_pocket = members.all(node => {
-      network.role(node) != :absorb
-        and links.successors(node).all(to => components.labels[to] == component)
-    })
+  claim every places: List<Place> {
+    if places.size == network.node_count() { result.fit(network, places) }
+  }
 
-    if not is_pocket { continue }
-    for node in members { pocket_of[node] = u32(unfilled.size) }
-    unfilled.push(copy members)
+  components = links_of(network).strongly_connected_components()
+  labels = components.labels
+  var is_open = List.filled(components.count, false)
+  for node, label in labels {
+    invariant is_open.size == components.count
+    invariant every done in 0..node { is_open[labels[done]] or is_enclosed(network, labels, done) }
+
+    if network.role(node) == :absorb or network.exits(node).any(to => labels[to] != label) {
+      is_open[label] = true
+    }
+  }
+
+  // The components that aren't open are the pockets.
+  var numbers = List<u32?>(), unfilled = List<List<u32>>()
+  for label in 0..is_open.size {
+    invariant numbers.size == label
+    invariant every members in unfilled { members.is_empty() }
+    invariant every done, pocket in numbers {
+      if pocket is some(number) { number < unfilled.size and not is_open[done] }
+    }
+
+    if is_open[label] {
+      numbers.push(none)
+    } else {
+      numbers.push(u32(unfilled.size))
+      unfilled.push([])
+    }
+  }
+
+  pocket_of = labels.map(label => numbers[label])
+  spec count = unfilled.size
+  for node, pocket in pocket_of {
+    invariant unfilled.size == count
+    invariant every number, members in unfilled {
+      every member in members {
+        member < pocket_of.size and pocket_of[member] is some(own) and own == number
+      }
+    }
+
+    invariant every done in 0..node {
+      if pocket_of[done] is some(number) {
+        any member in unfilled[number] { member == done }
+      }
+    }
+
+    if pocket is some(number) { unfilled[number].push(u32(node)) }
   }
 
   Pockets { pocket_of, unfilled }
+}
+
+// Whether a node isn't a sink, and its exits all stay in its own component.
+spec fn is_enclosed(network: Network, labels: [u32], node: Int) -> Bool {
+  network.has(node)
+    and labels.size == network.node_count()
+    and network.role(node) != :absorb
+    and every to in network.exits(node) { labels[to] == labels[node] }
 }
 
 // Returns the links that a token could take, which leaves out the exits of sinks.
@@ -69,9 +138,27 @@ internal fn Pockets.hold_surplus(self, places: [Place]) -> List<Int> {
 
 // Whether a node is in a pocket that has no room left. A full place never has room again, so each
 // is passed over only once, however often this is asked.
-internal fn Pockets.is_full_at(edit self, node: Int, places: [Place]) -> Bool {
+internal fn Pockets.is_full_at(edit self, node: Int, network: Network, places: [Place]) -> Bool {
+  proved require @fit(network, places) and network.has(node)
+  claim @fit(network, places)
+  claim if result { not reach.can_rest(network, places, node) }
+
   pocket = @pocket_of[node] else return false
   edit unfilled = @unfilled[pocket]
-  while unfilled.last() is some(member) and not places[member].has_room() { _ = unfilled.pop() }
-  unfilled.is_empty()
+  while unfilled.last() is some(member) and not places[member].has_room() {
+    invariant every each in unfilled { (old @unfilled)[pocket].has(each) }
+    invariant every each in (old @unfilled)[pocket] { places[each].is_full() or unfilled.has(each) }
+
+    _ = unfilled.pop()
+  }
+
+  if not unfilled.is_empty() { return false }
+
+  proof reach.none_rests_in_trap(network, places, @members(pocket))
+  true
+}
+
+// A flag for each node, which is set if it's in this pocket.
+internal spec fn Pockets.members(self, pocket: Int) -> List<Bool> {
+  @pocket_of.map(own => own is some(number) and number == pocket)
 }
