@@ -1,5 +1,7 @@
 // Laws about more than one Router. This file is only here for its proofs.
 
+import ./closed_groups
+import ./reach
 import ./rotors { Pace, Router }
 
 // Once all tokens have stopped, it makes no difference how they were moved, or in what order they
@@ -40,4 +42,26 @@ pub spec fn agree(a: Router, b: Router) -> Bool {
         and a.rotor(node) == b.rotor(node)
         and every to in 0..size { a.traffic(node, to) == b.traffic(node, to) }
     }
+}
+
+// A token that's reported as trapped never comes to rest. Whatever calls are made later, no fewer
+// tokens are moving at the nodes from which none could rest.
+pub proof fn trapped_tokens_stay(now: Router, later: Router) {
+  require later.ledger.follows(now.ledger)
+
+  spec nodes = range_list(0, now.network().node_count())
+  claim nodes.sum(node => if now.can_rest_from(node) {
+    0
+  } else {
+    later.moving_at(node) - now.moving_at(node)
+  }) >= 0
+
+  spec group = reach.hopeless(now.network(), now.ledger.census.places)
+  reach.hopeless_is_trap(now.network(), now.ledger.census.places)
+  closed_groups.keeps_its_tokens(group, now.ledger, later.ledger)
+  sum_same(
+    nodes,
+    node => if now.can_rest_from(node) { 0 } else { later.moving_at(node) - now.moving_at(node) },
+    node => closed_groups.gain(group, now.ledger.census.places, later.ledger.census.places, node),
+  )
 }

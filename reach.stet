@@ -38,6 +38,11 @@ internal spec fn is_trap(network: Network, places: [Place], group: [Bool]) -> Bo
   }
 }
 
+// A flag for each node, which is set if no token there can come to rest.
+internal spec fn hopeless(network: Network, places: [Place]) -> List<Bool> {
+  range_list(0, places.size).map(node => not can_rest(network, places, node))
+}
+
 // Works out `can_rest` for every node, by searching backward from those that have room. The graph
 // library's `ancestors` does the same, but claims nothing about its answer.
 internal fn can_reach_rest(network: Network, places: [Place]) -> List<Bool> {
@@ -131,6 +136,19 @@ internal proof fn rest_spreads_back(network: Network, places: [Place], node: Int
 
 proof fn shows_rest(network: Network, places: [Place], node: Int, steps: Steps) {
   claim if rests_within(network, places, node, steps.count) { can_rest(network, places, node) }
+}
+
+internal proof fn hopeless_is_trap(network: Network, places: [Place]) {
+  require places.size == network.node_count()
+  claim is_trap(network, places, hopeless(network, places))
+
+  prove every node in 0..places.size {
+    can_rest(network, places, node)
+      or (places[node].is_full()
+        and every to in network.exits(node) { not can_rest(network, places, to) })
+  } by {
+    rest_spreads_back(network, places, node)
+  }
 }
 
 internal proof fn none_rests_in_trap(network: Network, places: [Place], group: [Bool]) {
