@@ -19,7 +19,7 @@ internal spec fn Place.is_full(self) -> Bool { not @absorbs and @resting >= @cap
 internal spec fn Place.tokens(self) -> Int { @resting + @moving }
 
 // A place is never over its capacity, and a token only moves on from one that has no room.
-spec fn Place.is_sound(self) -> Bool {
+internal spec fn Place.is_sound(self) -> Bool {
   @capacity >= 0
     and @resting >= 0
     and @moving >= 0

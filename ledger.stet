@@ -86,6 +86,10 @@ internal fn Ledger.release(edit self, node: Int, count: Int) {
 internal inline fn Ledger.step(edit self, from: Int) -> Int {
   require @can_send(from, 1)
   claim @has_sent(old self, from, 1)
+  claim every node, place in @census.places {
+    place.tokens() + Int(node == from) == (old @census).places[node].tokens() + Int(node == result)
+  }
+
   claim result == @network.exits(from)[(old @rotors)[from]]
 
   exits = @network.exits(from)
@@ -105,6 +109,11 @@ internal inline fn Ledger.step(edit self, from: Int) -> Int {
 internal inline fn Ledger.send(edit self, from: Int, count: Int) {
   require @can_send(from, count)
   claim @has_sent(old self, from, count)
+  claim every to, place in @census.places {
+    place.tokens() + count * Int(to == from)
+      == (old @census).places[to].tokens()
+        + rotor.sent(@network.exits(from), (old @rotors)[from], count, to)
+  }
 
   exits = @network.exits(from)
   proof more_turns(@network, @departures, from, count)
@@ -217,6 +226,17 @@ internal spec fn Ledger.follows(self, before: Ledger) -> Bool {
     and @census.follows(before.census)
     and least_action.is_at_most(before.released_at, @released_at)
     and least_action.is_at_most(before.departures, @departures)
+}
+
+// Whether no node has more moving tokens than its number in `held`.
+internal spec fn Ledger.has_stopped(self, held: [Int]) -> Bool {
+  held.size == @census.places.size
+    and every node, place in @census.places { place.moving <= held[node] }
+}
+
+// Whether some node can't send all of its moving tokens without passing max_count.
+internal spec fn Ledger.has_met_limit(self) -> Bool {
+  any node, place in @census.places { @departures[node] + place.moving > max_count }
 }
 
 // Whether two ledgers are for the same network, and have had as many tokens released at each node.

@@ -15,12 +15,22 @@ internal data Overflow {}
 // Takes each token all the way before it moves the next.
 internal fn singly(edit ledger: Ledger, held: [Int]) fails Overflow {
   require held.size == ledger.network.node_count()
+  proved require every count in held { count >= 0 }
   claim ledger.has_same_releases(old ledger) and ledger.follows(old ledger)
+  claim if succeeds { ledger.has_stopped(held) } else { ledger.has_met_limit() }
 
   for start in 0..held.size {
+    invariant every node in 0..start { ledger.census.places[node].moving <= held[node] }
+
     while spare(ledger, held, start) > 0 {
+      invariant every node in 0..start { ledger.census.places[node].moving <= held[node] }
+
       var at = start
       while spare(ledger, held, at) > 0 {
+        invariant every node in 0..start {
+          ledger.census.places[node].moving <= held[node] + Int(node == at)
+        }
+
         if ledger.departures[at] == max_count { fail Overflow {} }
         at = ledger.step(at)
       }
@@ -32,15 +42,24 @@ internal fn singly(edit ledger: Ledger, held: [Int]) fails Overflow {
 // tokens at once.
 internal fn in_batches(edit ledger: Ledger, held: [Int]) fails Overflow {
   require held.size == ledger.network.node_count()
+  proved require every count in held { count >= 0 }
   claim ledger.has_same_releases(old ledger) and ledger.follows(old ledger)
+  claim if succeeds { ledger.has_stopped(held) } else { ledger.has_met_limit() }
 
   var is_queued = List.filled_by(held.size, node => spare(ledger, held, node) > 0)
   var queue = Deque<u32>()
   for node in 0..held.size {
+    invariant every done in 0..node { not is_queued[done] or queue.items().has(u32(done)) }
+
     if is_queued[node] { queue.push_back(u32(node)) }
   }
 
   while queue.pop_front() is some(from) {
+    invariant is_in_queue(is_queued, queue.items())
+    invariant every node, place in ledger.census.places {
+      is_queued[node] or place.moving <= held[node]
+    }
+
     is_queued[from] = false
     count = spare(ledger, held, from)
     if count > max_count - ledger.departures[from] { fail Overflow {} }
@@ -49,6 +68,10 @@ internal fn in_batches(edit ledger: Ledger, held: [Int]) fails Overflow {
     if count == 1 {
       var to = Int(from)
       while not is_queued[to] and spare(ledger, held, to) > 0 {
+        invariant every node, place in ledger.census.places {
+          is_queued[node] or place.moving <= held[node] + Int(node == to)
+        }
+
         if ledger.departures[to] == max_count { fail Overflow {} }
         to = ledger.step(to)
       }
@@ -57,11 +80,29 @@ internal fn in_batches(edit ledger: Ledger, held: [Int]) fails Overflow {
     }
 
     var at = Int(ledger.rotors[from])
+    spec first = at
     ledger.send(from, count)
 
     // A small batch at a large hub uses only a few of its exits.
     exits = ledger.network.exits(from)
-    for _ in 0..min(count, exits.size) {
+    prove every node, place in ledger.census.places {
+      is_queued[node]
+        or place.moving <= held[node]
+        or rotor.sent(exits, first, min(count, exits.size), node) > 0
+    } by {
+      rotor.first_lap_reaches_all(exits, first, count, node)
+    }
+
+    for turn in 0..min(count, exits.size) {
+      invariant at == rotor.turned(exits.size, first, turn)
+      invariant is_in_queue(is_queued, queue.items())
+      invariant every node, place in ledger.census.places {
+        is_queued[node]
+          or place.moving <= held[node]
+          or (rotor.sent(exits, first, min(count, exits.size), node) > 0
+            and rotor.sent(exits, first, turn, node) == 0)
+      }
+
       to = exits[at]
       if not is_queued[to] and spare(ledger, held, to) > 0 {
         is_queued[to] = true
@@ -73,11 +114,18 @@ internal fn in_batches(edit ledger: Ledger, held: [Int]) fails Overflow {
   }
 }
 
+spec fn is_in_queue(is_queued: [Bool], queue: [u32]) -> Bool {
+  every node, flag in is_queued {
+    not flag or any queued in queue { queued == node }
+  }
+}
+
 // Goes straight to the end, and returns true. If the network has one-way links, or a count might
 // overflow, it does nothing and returns false.
 internal fn in_one_leap(edit ledger: Ledger, held: [Int], pockets: Pockets) -> Bool {
   require held.size == ledger.network.node_count()
   claim ledger.has_same_releases(old ledger) and ledger.follows(old ledger)
+  claim if result { ledger.has_stopped(held) } else { identical(ledger, old ledger) }
 
   is_end =
     List.filled_by(held.size, node => ledger.census.places[node].absorbs or held[node] == endless)
@@ -92,11 +140,17 @@ internal fn in_one_leap(edit ledger: Ledger, held: [Int], pockets: Pockets) -> B
   }
 
   ledger.leap(plan.counts, ranks)
+
+  // The ledger has checked that the leap didn't go too far, but not that it went far enough.
+  if not are_done(ledger, held) { panic("a leap stops short") }
   true
 }
 
 // Whether no token is free to move.
 internal fn are_done(ledger: Ledger, held: [Int]) -> Bool {
+  proved require held.size == ledger.network.node_count()
+  claim result == ledger.has_stopped(held)
+
   for node in 0..held.size {
     if spare(ledger, held, node) > 0 { return false }
   }

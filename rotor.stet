@@ -127,3 +127,15 @@ internal proof fn whole_laps(exits: [u32], rotor: Int, laps: Int, extra: Int, to
     in_two_parts(exits, rotor, exits.size, (laps - 1) * exits.size + extra, to)
   }
 }
+
+// A node that gets any of a batch gets some in the rotor's first lap.
+internal proof fn first_lap_reaches_all(exits: [u32], rotor: Int, count: Int, to: Int) {
+  require 0 <= rotor < exits.size, count >= 0
+  decreases count
+  claim sent(exits, rotor, count, to) == 0 or sent(exits, rotor, min(count, exits.size), to) > 0
+
+  if count > exits.size {
+    in_two_parts(exits, rotor, exits.size, count - exits.size, to)
+    first_lap_reaches_all(exits, rotor, count - exits.size, to)
+  }
+}

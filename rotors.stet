@@ -142,7 +142,7 @@ pub fn Router.launch(edit self, source: Int) -> Outcome fails MoveError {
   claim if not @network().has(source) or (old self).released() == max_count {
     fails and identical(self, old self)
   } else {
-    succeeds or @has_met_limit()
+    succeeds or @ledger.has_met_limit()
   }
 
   moving_before = @moving()
@@ -184,15 +184,11 @@ pub spec fn Router.has_launched(self, before: Router, outcome: Outcome) -> Bool 
     }
 }
 
-// Whether some node can't send all of its moving tokens without passing max_count.
-pub spec fn Router.has_met_limit(self) -> Bool {
-  any node in 0..@network().node_count() { @departures(node) + @moving_at(node) > max_count }
-}
-
 // Moves every token until it rests or is trapped. If a count would pass max_count, it fails, and
 // keeps the moves that it has made.
 pub fn Router.run(edit self, pace: Pace = :in_batches) fails MoveError {
   claim @ledger.has_same_releases(old @ledger)
+  claim if succeeds { @has_finished() } else { @ledger.has_met_limit() }
   claim if pace != :in_one_leap or not old @knows_fill_order {
     @knows_fill_order == old @knows_fill_order
   }
@@ -200,10 +196,23 @@ pub fn Router.run(edit self, pace: Pace = :in_batches) fails MoveError {
   // Tokens wait where they enter a pocket until all have come. Which of them get its room then
   // doesn't depend on the order in which they came.
   @move_all_but(@pockets.hold_all(), pace)
-  @move_all_but(@pockets.hold_surplus(@ledger.census.places), pace)
+
+  spec gathered = @ledger
+  surplus = @pockets.hold_surplus(@ledger.census.places)
+  @move_all_but(surplus, pace)
+  proof @pockets.surplus_is_trapped(surplus, gathered, @ledger)
+}
+
+// Whether every token is resting or trapped.
+pub spec fn Router.has_finished(self) -> Bool {
+  every node in 0..@network().node_count() { @moving_at(node) == 0 or @is_trapped_at(node) }
 }
 
 fn Router.move_all_but(edit self, held: [Int], pace: Pace) fails MoveError {
+  proved require held.size == @network().node_count() and every count in held { count >= 0 }
+  claim @ledger.has_same_releases(old @ledger) and identical(@pockets, old @pockets)
+  claim if succeeds { @ledger.has_stopped(held) } else { @ledger.has_met_limit() }
+
   if moves.are_done(@ledger, held) { return }
 
   {

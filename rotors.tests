@@ -211,3 +211,16 @@ test "a batch fills places an exit at a time, beginning at the rotor" {
   for _ in 0..3 { _ = stepped.step(0) }
   expect sent.fill_order() == [2, 1] and stepped.fill_order() == [1, 2]
 }
+
+test "a run can reach the limit, and one that would pass it keeps the moves that it has made" {
+  var router =
+    Router.new(Network.new([Node { exits: [0, 1] }, Node { role: :absorb }, Node { exits: [0] }]))
+
+  router.release(0, max_count / 2)
+  router.run(each(:in_batches, :in_one_leap))
+  expect router.departures(0) == max_count and router.moving() == 0
+
+  router.release(2)
+  expect router.run(each(Pace.all)) fails :count_too_large
+  expect router.traffic(2, 0) == 1 and router.moving_at(0) == 1 and router.trapped().is_empty()
+}

@@ -4,9 +4,12 @@
 // nodes use all of their exits in turn, every token comes to rest or enters a pocket, and one
 // that's in a pocket visits all of it. So a token fails to stop only if it's in a full pocket.
 
+part proofs/traps
+
 import graph { Graph }
 import ./census { Place }
-import ./ledger { endless }
+import ./closed_groups
+import ./ledger { Ledger, endless }
 import ./network { Network }
 import ./reach
 
@@ -117,23 +120,88 @@ internal fn Pockets.count(self) -> Size { @unfilled.size }
 
 // For each node, how many tokens to hold there so that none moves within a pocket.
 internal fn Pockets.hold_all(self) -> List<Int> {
+  claim result.size == @pocket_of.size and every count in result { count >= 0 }
+
   @pocket_of.map(pocket => if pocket is none { 0 } else { endless })
 }
 
 // For each node, how many of its moving tokens its pocket has no room for. The room goes first to
 // the tokens at the nodes with the lowest numbers.
 internal fn Pockets.hold_surplus(self, places: [Place]) -> List<Int> {
+  proved require places.size == @pocket_of.size and every place in places { place.is_sound() }
+  proved require every node, place in places { @pocket_of[node] is none or not place.absorbs }
+  claim @holds_only_surplus(places, result)
+
   // Several places could together have more room than an Int can count.
-  var room = @unfilled.map(members => members.sum(node => i128(places[node].room())))
+  var room = List.filled(@count(), i128(0))
+  for node, place in places {
+    invariant room.size == @unfilled.size
+    invariant every pocket, left in room { left >= 0 and left == @room_in(pocket, places, node) }
+
+    if @pocket_of[node] is some(pocket) { room[pocket] += place.room() }
+  }
+
   var held = List.filled(places.size, 0)
   for node, place in places {
+    invariant room.size == @unfilled.size and held.size == places.size
+    invariant every pocket, left in room {
+      left >= 0
+        and left == @room_in(pocket, places, places.size) - @admitted_to(pocket, places, held, node)
+    }
+
+    invariant every at, count in held {
+      count == 0
+        or (count > 0 and at < node and @pocket_of[at] is some(pocket) and room[pocket] == 0)
+    }
+
     pocket = @pocket_of[node] else continue
     admitted = Int(min(i128(place.moving), room[pocket]))
     room[pocket] -= admitted
+    spec before = held
     held[node] = place.moving - admitted
+    prove every each in 0..room.size {
+      @admitted_to(each, places, held, node) == @admitted_to(each, places, before, node)
+    }
   }
 
   held
+}
+
+// Whether tokens are held only in pockets, and only where the others are enough to fill the pocket.
+internal spec fn Pockets.holds_only_surplus(self, places: [Place], held: [Int]) -> Bool {
+  held.size == places.size and @pocket_of.size == places.size and every node, count in held {
+    count == 0
+      or (count > 0
+        and @pocket_of[node] is some(pocket)
+        and @admitted_to(pocket, places, held, places.size)
+          == @room_in(pocket, places, places.size))
+  }
+}
+
+// A pocket's room, at the nodes below `end`.
+spec fn Pockets.room_in(self, pocket: Int, places: [Place], end: Int) -> Int {
+  range_list(0, end).sum(node => @room_at(pocket, places, node))
+}
+
+spec fn Pockets.room_at(self, pocket: Int, places: [Place], node: Int) -> Int {
+  if @is_in(node, pocket) and node < places.size {
+    places[node].capacity - places[node].resting
+  } else {
+    0
+  }
+}
+
+// A pocket's moving tokens that aren't held, at the nodes below `end`.
+spec fn Pockets.admitted_to(self, pocket: Int, places: [Place], held: [Int], end: Int) -> Int {
+  range_list(0, end).sum(node => @admitted_at(pocket, places, held, node))
+}
+
+spec fn Pockets.admitted_at(self, pocket: Int, places: [Place], held: [Int], node: Int) -> Int {
+  if @is_in(node, pocket) and node < min(places.size, held.size) {
+    places[node].moving - held[node]
+  } else {
+    0
+  }
 }
 
 // Whether a node is in a pocket that has no room left. A full place never has room again, so each
