@@ -1,8 +1,8 @@
 // Why the order of moves doesn't matter. Nothing here is compiled.
 //
-// Call a list of departures, one for each node, "enough" if it would leave no token moving. A token
-// only leaves a node that has more tokens than room, so a ledger's departures never get ahead of
-// any list that's enough. Once its own are enough, they're the least such list, which is unique.
+// A token only leaves a node that has more tokens than room. So take any other list of departures,
+// one for each node. A ledger can't get ahead of it without first doing so at a node where that
+// list would leave a token moving. Two ledgers that have both stopped thus bound each other.
 
 import ./ledger { inflow, traffic }
 import ./network { Network }
@@ -17,15 +17,32 @@ internal spec fn left_at(
   released_at[node] + inflow(network, departures, node) - departures[node]
 }
 
-internal spec fn is_enough(network: Network, released_at: [Int], departures: [Int]) -> Bool {
+// Whether these departures would leave no token moving at a node.
+internal spec fn clears(
+  network: Network,
+  released_at: [Int],
+  departures: [Int],
+  node: Int,
+) -> Bool {
+  match network.role(node) {
+    :pass => left_at(network, released_at, departures, node) <= 0
+    :settle(room) => left_at(network, released_at, departures, node) <= room
+    :absorb => true
+  }
+}
+
+// Whether `other` would leave no token moving at any node where it's behind `ours`.
+internal spec fn is_enough(
+  network: Network,
+  released_at: [Int],
+  other: [Int],
+  ours: [Int],
+) -> Bool {
   released_at.size == network.node_count()
-    and departures.size == network.node_count()
-    and every node, count in departures {
-      count >= 0 and match network.role(node) {
-        :pass => left_at(network, released_at, departures, node) <= 0
-        :settle(room) => left_at(network, released_at, departures, node) <= room
-        :absorb => true
-      }
+    and other.size == network.node_count()
+    and ours.size == network.node_count()
+    and every node, count in other {
+      count >= 0 and (count >= ours[node] or clears(network, released_at, other, node))
     }
 }
 
@@ -33,12 +50,13 @@ internal spec fn is_at_most(fewer: [Int], more: [Int]) -> Bool {
   fewer.size == more.size and every node, count in fewer { count <= more[node] }
 }
 
-// Whether every one of these departures has to happen before the tokens can all stop.
+// Whether every one of these departures has to happen before its node can be clear of moving
+// tokens.
 internal spec fn is_needed(network: Network, released_at: [Int], departures: [Int]) -> Bool {
   opaque
 
   every other: List<Int> {
-    if is_enough(network, released_at, other) { is_at_most(departures, other) }
+    if is_enough(network, released_at, other, departures) { is_at_most(departures, other) }
   }
 }
 
@@ -60,20 +78,21 @@ internal proof fn send_keeps_needed(
   count: Int,
 ) {
   require released_at.size == network.node_count(), departures.size == network.node_count()
-  require is_needed(network, released_at, departures), network.has(from)
+  require is_needed(network, released_at, departures), network.has(from), count >= 0
   require fills(network, from, left_at(network, released_at, departures, from) - count)
 
   spec after = departures.with_item_at(from, departures[from] + count)
   claim is_needed(network, released_at, after)
 
   prove every other: List<Int> {
-    if is_enough(network, released_at, other) { is_at_most(after, other) }
+    if is_enough(network, released_at, other, after) { is_at_most(after, other) }
   } by {
+    prove is_enough(network, released_at, other, departures)
     inflow_grows(network, departures, other, from)
   }
 }
 
-proof fn inflow_grows(network: Network, fewer: [Int], more: [Int], to: Int) {
+internal proof fn inflow_grows(network: Network, fewer: [Int], more: [Int], to: Int) {
   require is_at_most(fewer, more)
   claim inflow(network, fewer, to) <= inflow(network, more, to)
 

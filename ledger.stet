@@ -258,22 +258,6 @@ internal spec fn Ledger.has_sent(self, before: Ledger, from: Int, count: Int) ->
     and @departures == before.departures.with_item_at(from, before.departures[from] + count)
 }
 
-// Once all tokens have stopped, the releases alone decide the counts and the rotors.
-internal proof fn Ledger.ends_as(self, other: Ledger) {
-  require @has_same_releases(other), @census.moving == 0, other.census.moving == 0
-  claim @departures == other.departures and @rotors == other.rotors
-  claim @census.places == other.census.places
-
-  @has_moved_enough()
-  other.has_moved_enough()
-}
-
-proof fn Ledger.has_moved_enough(self) {
-  require @census.moving == 0
-  claim every place in @census.places { place.moving == 0 }
-  claim least_action.is_enough(@network, @released_at, @departures)
-}
-
 proof fn more_turns(network: Network, departures: [Int], from: Int, count: Int) {
   require network.has(from), departures.size == network.node_count()
   require departures[from] >= 0, count >= 0, not network.exits(from).is_empty()

@@ -46,6 +46,7 @@ internal proof fn leap_keeps_needed(
   require counts.size == size, ranks.size == size, is_needed(network, released_at, before)
   require every node, count in counts {
     after[node] == before[node] + count
+      and count >= 0
       and (count == 0
         or (fills(network, node, left_at(network, released_at, after, node))
           and leads_down(network, after[node], counts, ranks, node)))
@@ -54,8 +55,9 @@ internal proof fn leap_keeps_needed(
   claim is_needed(network, released_at, after)
 
   prove every other: List<Int> {
-    if is_enough(network, released_at, other) { is_at_most(after, other) }
+    if is_enough(network, released_at, other, after) { is_at_most(after, other) }
   } by {
+    prove is_enough(network, released_at, other, before)
     spec race = Race { network, ours: after, other }
     leaders_feed_each_other(race, released_at)
     prove every node in 0..size { after[node] <= other[node] } by {
@@ -120,7 +122,7 @@ proof fn leaders_feed_each_other(race: Race, released_at: [Int]) {
   spec size = race.ours.size
   spec nodes = race.nodes()
 
-  require is_enough(race.network, released_at, race.other), race.other.size == size
+  require is_enough(race.network, released_at, race.other, race.ours), race.other.size == size
   require every node in 0..size {
     if race.lead(node) > 0 {
       fills(race.network, node, left_at(race.network, released_at, race.ours, node))
@@ -166,7 +168,7 @@ proof fn leaders_feed_each_other(race: Race, released_at: [Int]) {
 proof fn lead_was_fed(race: Race, released_at: [Int], to: Int) {
   spec network = race.network
 
-  require is_enough(network, released_at, race.other),
+  require is_enough(network, released_at, race.other, race.ours),
     race.ours.size == race.other.size,
     race.has(to)
   require race.lead(to) == 0 or fills(network, to, left_at(network, released_at, race.ours, to))

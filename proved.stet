@@ -3,14 +3,23 @@
 import ./closed_groups
 import ./reach
 import ./rotors { Pace, Router }
+import ./same_end
 
-// Once all tokens have stopped, it makes no difference how they were moved, or in what order they
-// were released.
-pub proof fn stopped_routers_agree(a: Router, b: Router) {
-  require a.ledger.has_same_releases(b.ledger), a.moving() == 0, b.moving() == 0
+// Once every token is resting or trapped, it makes no difference how they were moved, or in what
+// order they were released, except at the nodes that only trapped tokens can visit.
+pub proof fn finished_routers_agree(a: Router, b: Router) {
+  require a.ledger.has_same_releases(b.ledger), a.has_finished(), b.has_finished()
   claim agree(a, b)
 
-  a.ledger.ends_as(b.ledger)
+  same_end.end_alike(a.ledger, b.ledger)
+}
+
+// With no token moving, that's everywhere.
+pub proof fn stopped_routers_agree(a: Router, b: Router) {
+  require a.ledger.has_same_releases(b.ledger), a.moving() == 0, b.moving() == 0
+  claim agree(a, b) and every node in 0..a.network().node_count() { have_same_moves(a, b, node) }
+
+  finished_routers_agree(a, b)
 }
 
 // The same, of the calls that a user would make.
@@ -20,9 +29,7 @@ pub fn paces_agree(start: Router, pace: Pace) -> ProofOnly<Bool> {
   var singly = copy start, other = copy start
   singly.run(:singly)
   other.run(pace)
-  if singly.moving() > 0 or other.moving() > 0 { return proof_only(true) }
-
-  proof stopped_routers_agree(singly, other)
+  proof finished_routers_agree(singly, other)
 
   // This shows that reading the counts can't overflow.
   proof singly.ledger.census.total_bounds_each_place()
@@ -30,18 +37,25 @@ pub fn paces_agree(start: Router, pace: Pace) -> ProofOnly<Bool> {
   proof_only(agree(singly, other))
 }
 
+// Whether two routers have the same totals and resting tokens, and have made the same moves. If
+// tokens are trapped, that leaves out the moves at nodes from which none can rest.
 pub spec fn agree(a: Router, b: Router) -> Bool {
   size = a.network().node_count()
   b.network().node_count() == size
     and a.settled() == b.settled()
     and a.absorbed() == b.absorbed()
+    and a.moving() == b.moving()
     and every node in 0..size {
-      a.arrivals(node) == b.arrivals(node)
-        and a.departures(node) == b.departures(node)
-        and a.resting_at(node) == b.resting_at(node)
-        and a.rotor(node) == b.rotor(node)
-        and every to in 0..size { a.traffic(node, to) == b.traffic(node, to) }
+      a.resting_at(node) == b.resting_at(node)
+        and ((a.moving() > 0 and not a.can_rest_from(node)) or have_same_moves(a, b, node))
     }
+}
+
+pub spec fn have_same_moves(a: Router, b: Router, node: Int) -> Bool {
+  a.arrivals(node) == b.arrivals(node)
+    and a.departures(node) == b.departures(node)
+    and a.rotor(node) == b.rotor(node)
+    and every to in 0..a.network().node_count() { a.traffic(node, to) == b.traffic(node, to) }
 }
 
 // A token that's reported as trapped never comes to rest. Whatever calls are made later, no fewer
