@@ -82,6 +82,7 @@ internal inline fn Census.add(edit self, node: Int, count: Int) {
     @fill_order == old @fill_order
   }
 
+  proof @total_bounds_each_place()
   edit place = @places[node]
   if place.absorbs {
     place.resting += count
@@ -161,6 +162,7 @@ internal spec fn Census.has_places_of(self, other: Census) -> Bool {
 
 internal proof fn Census.total_bounds_each_place(self) {
   claim every place in @places { place.tokens() <= @total() }
+  claim @settled >= 0 and @absorbed >= 0 and @moving >= 0
 }
 
 // One more token on a node rests there if it had room, and is moving otherwise.

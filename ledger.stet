@@ -28,6 +28,7 @@ internal type Ledger {
 
   // No token is lost or made up.
   claim @census.total() == @released and @released == @released_at.sum()
+  claim every count in @released_at { 0 <= count <= @released }
   claim 0 <= @released <= max_count and every count in @departures { 0 <= count <= max_count }
 
   // No token passes a place that has room for it.

@@ -100,6 +100,8 @@ pub fn Router.release(edit self, source: Int, count: Int = 1) fails MoveError {
     @ledger.has_released(old @ledger, source, count)
   }
 
+  claim never panics
+
   if not @network().has(source) { fail :no_such_node(source) }
   if count < 0 { fail :negative_count(count) }
   if count > max_count - @released() { fail :count_too_large }
@@ -111,6 +113,7 @@ pub fn Router.step(edit self, from: Int) -> Int fails MoveError {
   claim succeeds == (old @ledger).can_send(from, 1)
   claim if fails { identical(self, old self) } else { @ledger.has_sent(old @ledger, from, 1) }
   claim if succeeds { result == @network().exits(from)[(old self).rotor(from)] }
+  claim never panics
 
   @check_send(from, 1)
   @ledger.step(from)
@@ -122,6 +125,7 @@ pub fn Router.send(edit self, from: Int, count: Int) fails MoveError {
   claim succeeds
     == if count == 0 { @network().has(from) } else { (old @ledger).can_send(from, count) }
   claim if fails { identical(self, old self) } else { @ledger.has_sent(old @ledger, from, count) }
+  claim never panics
 
   @check_send(from, count)
   if count > 0 { @ledger.send(from, count) }
@@ -325,7 +329,9 @@ pub fn Router.moving_at(self, node: Int) -> Int {
 pub fn Router.arrivals(self, node: Int) -> Int {
   require @network().has(node)
   claim result == @ledger.released_at[node] + ledger.inflow(@network(), @ledger.departures, node)
+  claim never panics
 
+  proof @ledger.census.total_bounds_each_place()
   place = @ledger.census.places[node]
   place.resting + place.moving + @ledger.departures[node]
 }
