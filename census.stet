@@ -176,6 +176,4 @@ internal proof fn Census.gains_one(self, before: Census, node: Int) {
   }
 
   claim @moving == before.moving + Int(not rests)
-
-  prove @places == before.places.with_item_at(node, @places[node])
 }

@@ -36,11 +36,6 @@ internal proof fn keeps_its_tokens(group: [Bool], before: Ledger, after: Ledger)
     passed_arrive(span, to)
   }
 
-  sum_le(
-    nodes,
-    to => span.passed_to(to) - span.passed_by(to),
-    to => gain(group, before.census.places, after.census.places, to),
-  )
   passing_balances(span)
 }
 

@@ -40,7 +40,6 @@ internal fn Inlets.new(network: Network) -> Inlets {
   }
 
   for from in 0..network.node_count() {
-    invariant inlets.latest.size == network.node_count()
     invariant every at, link in inlets.links {
       network.has(link.from) and network.exits(link.from).has(inlets.targets[at])
     }
@@ -49,21 +48,7 @@ internal fn Inlets.new(network: Network) -> Inlets {
       every to in network.exits(done) { inlets.has(done, to) }
     }
 
-    exits = network.exits(from)
-    for turn, to in exits {
-      invariant inlets.latest.size == network.node_count()
-      invariant every at, link in inlets.links {
-        network.has(link.from) and network.exits(link.from).has(inlets.targets[at])
-      }
-
-      invariant every done in 0..from {
-        every each in network.exits(done) { inlets.has(done, each) }
-      }
-
-      invariant every done in 0..turn { inlets.has(from, exits[done]) }
-
-      inlets.add(u32(from), to)
-    }
+    for to in network.exits(from) { inlets.add(u32(from), to) }
   }
 
   inlets

@@ -87,7 +87,6 @@ internal proof fn send_keeps_needed(
   prove every other: List<Int> {
     if is_enough(network, released_at, other, after) { is_at_most(after, other) }
   } by {
-    prove is_enough(network, released_at, other, departures)
     inflow_grows(network, departures, other, from)
   }
 }

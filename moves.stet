@@ -20,11 +20,7 @@ internal fn singly(edit ledger: Ledger, held: [Int]) fails Overflow {
   claim if succeeds { ledger.has_stopped(held) } else { ledger.has_met_limit() }
 
   for start in 0..held.size {
-    invariant every node in 0..start { ledger.census.places[node].moving <= held[node] }
-
     while spare(ledger, held, start) > 0 {
-      invariant every node in 0..start { ledger.census.places[node].moving <= held[node] }
-
       var at = start
       while spare(ledger, held, at) > 0 {
         invariant every node in 0..start {
@@ -95,7 +91,6 @@ internal fn in_batches(edit ledger: Ledger, held: [Int]) fails Overflow {
 
     for turn in 0..min(count, exits.size) {
       invariant at == rotor.turned(exits.size, first, turn)
-      invariant is_in_queue(is_queued, queue.items())
       invariant every node, place in ledger.census.places {
         is_queued[node]
           or place.moving <= held[node]

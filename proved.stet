@@ -30,10 +30,6 @@ pub fn paces_agree(start: Router, pace: Pace) -> ProofOnly<Bool> {
   singly.run(:singly)
   other.run(pace)
   proof finished_routers_agree(singly, other)
-
-  // This shows that reading the counts can't overflow.
-  proof singly.ledger.census.total_bounds_each_place()
-  proof other.ledger.census.total_bounds_each_place()
   proof_only(agree(singly, other))
 }
 

@@ -65,19 +65,12 @@ internal fn can_reach_rest(network: Network, places: [Place]) -> List<Bool> {
     if has_room { found.push(u32(node)) }
   }
 
-  prove every node in 0..places.size {
-    if is_found[node] { can_rest(network, places, node) }
-  } by {
-    rest_spreads_back(network, places, node)
-  }
-
   while found.pop() is some(to) {
-    invariant is_found.size == places.size
-    invariant every each in found { each < places.size and is_found[each] }
     invariant every node, flag in is_found {
       if flag { can_rest(network, places, node) } else { places[node].is_full() }
     }
 
+    // Every link into a node that was found has been followed back, or is still to be.
     invariant every at, link in inlets.links {
       if is_found[inlets.targets[at]] { is_found[link.from] or found.has(inlets.targets[at]) }
     }
@@ -87,9 +80,6 @@ internal fn can_reach_rest(network: Network, places: [Place]) -> List<Bool> {
       invariant is_found.size == places.size and is_found[to]
       invariant next == 0 or (next <= inlets.links.size and inlets.targets[next - 1] == to)
       invariant every each in found { each < places.size and is_found[each] }
-      invariant every node, flag in is_found {
-        if flag { can_rest(network, places, node) } else { places[node].is_full() }
-      }
 
       invariant every at, link in inlets.links {
         if is_found[inlets.targets[at]] {
@@ -110,8 +100,8 @@ internal fn can_reach_rest(network: Network, places: [Place]) -> List<Bool> {
     }
   }
 
+  // No node that the search missed has room, or an exit to one that it found.
   spec missed = is_found.map(flag => not flag)
-  prove is_trap(network, places, missed)
   proof none_rests_in_trap(network, places, missed)
   is_found
 }

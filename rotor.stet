@@ -134,8 +134,5 @@ internal proof fn first_lap_reaches_all(exits: [u32], rotor: Int, count: Int, to
   decreases count
   claim sent(exits, rotor, count, to) == 0 or sent(exits, rotor, min(count, exits.size), to) > 0
 
-  if count > exits.size {
-    in_two_parts(exits, rotor, exits.size, count - exits.size, to)
-    first_lap_reaches_all(exits, rotor, count - exits.size, to)
-  }
+  if count > exits.size { first_lap_reaches_all(exits, rotor, count - exits.size, to) }
 }

@@ -155,6 +155,7 @@ pub fn Router.launch(edit self, source: Int) -> Outcome fails MoveError {
   var at = source
   spec var steps = 0
   while @moving() > moving_before {
+    // The new token is at `at`, and every other token is where it was.
     invariant @network().has(at) and @ledger.census.has_gained((old @ledger).census, at, 1)
     invariant steps >= 0
       and walk.after(@network(), (old @ledger).departures, source, steps)
@@ -280,18 +281,6 @@ pub fn Router.trapped(self) -> List<Trapped> {
   can_rest = reach.can_reach_rest(@network(), @ledger.census.places)
   var found = List<Trapped>()
   for node, place in @ledger.census.places {
-    invariant every trap in found {
-      0 <= trap.node < node and @is_trapped_at(trap.node) and trap.count == @moving_at(trap.node)
-    }
-
-    invariant every done in 0..node {
-      if @is_trapped_at(done) {
-        any trap in found { trap.node == done }
-      }
-    }
-
-    invariant every at in 1..found.size { found[at - 1].node < found[at].node }
-
     if place.moving > 0 and not can_rest[node] { found.push(Trapped { node, count: place.moving }) }
   }
 

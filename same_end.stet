@@ -108,7 +108,6 @@ proof fn bounds_outside(finished: Ledger, other: Ledger, trap: [Bool]) {
   }
 
   prove least_action.is_enough(network, other.released_at, padded, other.departures)
-  prove least_action.is_at_most(other.departures, padded)
   prove every to in 0..places.size {
     inflow(network, other.departures, to) <= inflow(network, padded, to)
   } by {

@@ -53,7 +53,6 @@ internal fn Pockets.new(network: Network) -> Pockets {
   labels = components.labels
   var is_open = List.filled(components.count, false)
   for node, label in labels {
-    invariant is_open.size == components.count
     invariant every done in 0..node { is_open[labels[done]] or is_enclosed(network, labels, done) }
 
     if network.role(node) == :absorb or network.exits(node).any(to => labels[to] != label) {
@@ -79,15 +78,7 @@ internal fn Pockets.new(network: Network) -> Pockets {
   }
 
   pocket_of = labels.map(label => numbers[label])
-  spec count = unfilled.size
   for node, pocket in pocket_of {
-    invariant unfilled.size == count
-    invariant every number, members in unfilled {
-      every member in members {
-        member < pocket_of.size and pocket_of[member] is some(own) and own == number
-      }
-    }
-
     invariant every done in 0..node {
       if pocket_of[done] is some(number) {
         any member in unfilled[number] { member == done }
@@ -135,7 +126,6 @@ internal fn Pockets.hold_surplus(self, places: [Place]) -> List<Int> {
   // Several places could together have more room than an Int can count.
   var room = List.filled(@count(), i128(0))
   for node, place in places {
-    invariant room.size == @unfilled.size
     invariant every pocket, left in room { left >= 0 and left == @room_in(pocket, places, node) }
 
     if @pocket_of[node] is some(pocket) { room[pocket] += place.room() }
@@ -143,7 +133,6 @@ internal fn Pockets.hold_surplus(self, places: [Place]) -> List<Int> {
 
   var held = List.filled(places.size, 0)
   for node, place in places {
-    invariant room.size == @unfilled.size and held.size == places.size
     invariant every pocket, left in room {
       left >= 0
         and left == @room_in(pocket, places, places.size) - @admitted_to(pocket, places, held, node)
@@ -157,11 +146,7 @@ internal fn Pockets.hold_surplus(self, places: [Place]) -> List<Int> {
     pocket = @pocket_of[node] else continue
     admitted = Int(min(i128(place.moving), room[pocket]))
     room[pocket] -= admitted
-    spec before = held
     held[node] = place.moving - admitted
-    prove every each in 0..room.size {
-      @admitted_to(each, places, held, node) == @admitted_to(each, places, before, node)
-    }
   }
 
   held
@@ -213,12 +198,7 @@ internal fn Pockets.is_full_at(edit self, node: Int, network: Network, places: [
 
   pocket = @pocket_of[node] else return false
   edit unfilled = @unfilled[pocket]
-  while unfilled.last() is some(member) and not places[member].has_room() {
-    invariant every each in unfilled { (old @unfilled)[pocket].has(each) }
-    invariant every each in (old @unfilled)[pocket] { places[each].is_full() or unfilled.has(each) }
-
-    _ = unfilled.pop()
-  }
+  while unfilled.last() is some(member) and not places[member].has_room() { _ = unfilled.pop() }
 
   if not unfilled.is_empty() { return false }
 
