@@ -146,7 +146,9 @@ pub fn Router.launch(edit self, source: Int) -> Outcome fails MoveError {
   claim if not @network().has(source) or (old self).released() == max_count {
     fails and identical(self, old self)
   } else {
-    succeeds or @ledger.has_met_limit()
+    succeeds or any node in 0..@network().node_count() {
+      @departures(node) == max_count and @moving_at(node) > 0
+    }
   }
 
   moving_before = @moving()
