@@ -1,3 +1,6 @@
+import sim
+import tasks
+
 test "each kind of edge sends a token that steps off to the right place" {
   // 0 1 2
   // 3 4 5
@@ -100,4 +103,21 @@ test "the largest lattice leaves a node for the outside" {
   expect Lattice.new((1 << 30) - 1).outside() == (1 << 30) - 1
   expect Lattice.new(1024, 1024, 1023).point_count() == 1024 * 1024 * 1023
   expect Lattice.new(1024, 1024, 1024) fails BadSize { .. }
+}
+
+test "asking for the node of a point that's off the lattice panics" {
+  sim.allow_panics(1)
+  block = Lattice.new(4, 3, 2)
+  (x, y, z) = each((-1, 1, 1), (4, 0, 0), (0, -1, 1), (0, 3, 0), (0, 0, -1), (0, 0, 2))
+  expect tasks.isolated(() => block.node(x, y, z)) fails tasks.StopReport { .. }
+}
+
+test "each point is asked for its cell once, in the order of the nodes" {
+  var asked = List<(Int, Int, Int)>()
+  _ = Lattice.new(2, 1, 2).network(point => {
+    asked.push((point.x, point.y, point.z))
+    Cell {}
+  })
+
+  expect asked == [(0, 0, 0), (1, 0, 0), (0, 0, 1), (1, 0, 1)]
 }

@@ -1,3 +1,6 @@
+import sim
+import tasks
+
 // A source that sends to a place for two tokens twice as often as to a sink.
 fn fork() -> Router {
   Router.new(Network.new([
@@ -223,4 +226,20 @@ test "a run can reach the limit, and one that would pass it keeps the moves that
   router.release(2)
   expect router.run(each(Pace.all)) fails :count_too_large
   expect router.traffic(2, 0) == 1 and router.moving_at(0) == 1 and router.trapped().is_empty()
+}
+
+test "reading a node that doesn't exist panics, and launching from one is refused" {
+  sim.allow_panics(1)
+  var router = fork()
+  (node, reading) = (each(-1, 3), each(0..7))
+  expect router.launch(node) fails :no_such_node(node)
+  expect tasks.isolated(() => match reading {
+    0 => router.arrivals(node)
+    1 => router.departures(node)
+    2 => router.resting_at(node)
+    3 => router.moving_at(node)
+    4 => router.rotor(node)
+    5 => router.traffic(node, 0)
+    else => router.traffic(0, node)
+  }) fails tasks.StopReport { .. }
 }

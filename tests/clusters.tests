@@ -87,3 +87,13 @@ test "there's no fill order once a leap has filled places" {
   expect grown(Lattice.new(5, 5), 6, :in_one_leap).fill_order() fails rotors.OrderSkipped {}
   expect grown(Lattice.new(5, 5), 1, :in_one_leap).fill_order() == [12]
 }
+
+// Falling back on batches gives the same counts, so only the lost fill order shows a leap was made.
+test "a leap is really taken on each common lattice, with any edge" {
+  steps = each(lattice.line, lattice.square, lattice.triangular, lattice.cubic)
+  block = Lattice.new(5, 4, 3, edge: each(Edge.all))
+  var router = Router.new(block.network(_ => Cell { steps }))
+  router.release(block.center(), each(4, 1000))
+  router.run(:in_one_leap)
+  expect router.fill_order() fails rotors.OrderSkipped {}
+}
