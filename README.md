@@ -84,22 +84,59 @@ A run has no time limit, and a network that keeps sending tokens back can take v
 
 ## What's proved
 These hold after any series of calls, at any pace.
+
+Counts
 - Settled, absorbed and moving tokens add up to those released.
 - A node's rotor, its traffic and its neighbors' arrivals are just what using its exits in turn gives.
-  `Network.new` keeps the exits, roles and rotors that it was given.
-- A place keeps as many of its arrivals as it has room for, and no more.
-- If two routers have the same network and the same releases, and no token is moving in either, their
-  counts, traffic and rotors are identical (proved.stet).
-- The fill order has each full place once, and nothing else.
-- A `release`, a `step` or a `send` that fails changes nothing, and a valid one isn't refused.
+- A place keeps as many of its arrivals as it has room for, and no more. A resting token stays there.
+- A `release`, a `step` or a `send` that fails changes nothing, a valid one isn't refused, and none
+  of them overflows or panics.
 
-A leap's answer is checked on every call, and a wrong one would panic. What's proved is that an answer
-which passes the check keeps those rules.
+Trapped tokens
+- `trapped()` lists just the moving tokens that have no path to a sink or to a place with room, in
+  order of their nodes. No later call lowers the number of tokens moving at nodes with no such path.
+- A `run` that succeeds leaves only trapped tokens moving. It fails only if a node's departures and
+  its moving tokens come to more than 10^18.
+- A `launch` that succeeds has walked one token from its source by the rotors, and moved no other.
+  That token has settled, been absorbed or is trapped, as and where the outcome says. A launch fails
+  only on a node that doesn't exist, or at one of the limits of 10^18.
+
+The order of moves (proved.stet)
+- Take two routers with the same network and the same releases, in which every token is resting or
+  trapped. They have the same totals, and as many tokens resting at each node.
+- If no token is trapped, all of their counts, traffic and rotors are identical. Otherwise that's
+  proved for the nodes from which a token could still come to rest.
+
+The fill order
+- It has each full place once, and nothing else.
+- A place that a later call fills is listed later. Only a run `:in_one_leap` can lose the order.
+
+Networks and lattices
+- `Network.new` refuses just the networks that are invalid or too large, and keeps the exits, roles
+  and rotors that it was given.
+- `Lattice.new` refuses just the bad sizes, and `node` and `point` undo each other.
+- In a network that a lattice builds, each point has its cell's role and rotor, and each step leads
+  to the point that it names, or off the edge to where that kind of edge says. The proof covers the
+  `cell_at` functions that this package's own programs pass. Others are only tested.
+
+Apart from those on `release`, `step` and `send`, the proofs are about calls that return. They don't
+show that a `run` or a `launch` ends, or that it never panics.
+
+## What's checked on every call
+A leap's answer is checked, and it would panic if it sent tokens that a node doesn't have, passed
+tokens round a cycle or stopped short. What's proved is that an answer which passes those checks keeps
+the rules above.
 
 ## What's only tested
-Most of this is compared with a slow, plain model, on generated networks.
-- A run ends, and leaves only trapped tokens moving. Just those are reported as trapped.
-- The three paces also agree when tokens are trapped.
-- The fill order is in the right order, and `launch` reports the right ending.
-- A leap finds an answer that passes its check, and no call overflows.
-- Lattices link the right points, clusters are round, and spreads are even.
+The first four are compared with a slow, plain model (tests/model.tests), on generated networks and
+series of calls.
+- A `run` and a `launch` end, even when tokens are trapped.
+- Where trapped tokens are left, and the traffic and rotors at the nodes from which none can rest.
+  They're the same at every pace.
+- The order of the places that fill during one `send` or `run`.
+- A leap finds an answer that passes its checks.
+- A leap is taken on the common lattices, and a `run` or a `launch` doesn't overflow.
+- A lattice builds a network from valid cells, and its common exit sequences, `center` and `outside`
+  are right.
+- Clusters are round, and spreads are even.
+- Networks of a million nodes, and a cluster of 100,000, run correctly (test/large.stet).
