@@ -101,6 +101,31 @@ test "a run ends when the tokens that are left are all trapped" {
   expect router.trapped() == [Trapped { node: 2, count: 10 }, Trapped { node: 3, count: 9 }]
 }
 
+test "a token that could never rest is reported as trapped, however far it could wander" {
+  // Each node sends every other token back to the start, so the dead end is 2^65 moves away.
+  var nodes = List.filled_by(64, node => Node { exits: [0, node + 1] })
+  nodes.push(Node {})
+  var router = Router.new(Network.new(nodes))
+  expect router.launch(0) is :trapped(_)
+  router.run(each(Pace.all))
+  expect router.trapped().sum(trap => trap.count) == 1
+}
+
+test "tokens that could never rest don't make a run fail" {
+  // Half of the tokens go to an eddy, whose only way out is a dead end.
+  var router = Router.new(Network.new([
+    Node { exits: [1, 3] },
+    Node { exits: [1, 1, 2] },
+    Node {},
+    Node { role: :absorb },
+  ]))
+
+  router.release(0, max_count)
+  router.run(each(:in_batches, :in_one_leap))
+  expect router.absorbed() == max_count / 2
+  expect router.trapped().sum(trap => trap.count) == max_count / 2
+}
+
 test "a pocket's room goes to the tokens at its lowest nodes" {
   var router = Router.new(Network.new([
     Node { exits: [1] },
