@@ -88,3 +88,20 @@ test "any series of calls gives the model's counts and fill order" (seed: u64) {
     expect_same_history(edit rng, shape, Pace.all)
   }
 }
+
+// Such moves can't settle a token, and there can be too many of them to make or to count.
+test "a run or a launch moves no token from a node that never led to a resting place" (seed: u64) {
+  var rng = random.new(seed)
+  for shape in Shape.all {
+    nodes = draw_nodes(edit rng, shape)
+    empty = Model.new(nodes)
+    var router = Router.new(Network.new(nodes))
+    for _ in 0..8 {
+      router.release(rng.below(nodes.size), rng.below(8))
+      _ = router.launch(rng.below(nodes.size))
+      router.run(draw(edit rng, Pace.all))
+    }
+
+    for at in 0..nodes.size { expect empty.can_rest(at) or router.departures(at) == 0 }
+  }
+}
