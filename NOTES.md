@@ -7,10 +7,15 @@
   counts and rotors, so each way of moving reports the order in which it filled them. A leap skips
   the moves, so once one has filled a place, asking for the order fails.
 - **Where is a trapped token left?** It would never stop, so the spec doesn't say. It's moved until
-  it's in a pocket, which is a group of nodes with no way out and no sink, and is left where it came
-  in. If too many come into one pocket by different nodes, `run` gives its room to those at the
+  it's in a pocket, and is left where it came in. A pocket is a group of nodes that all lead to each
+  other, with no way out and no sink. The nodes that never led to a resting place count as one too.
+  If too many come into one pocket by different nodes, `run` gives its room to those at the
   lowest nodes, and `launch` to those that come first. Either way as many settle and are trapped, but
   the rotors and traffic inside that pocket can differ, and can also depend on moves made by hand.
+- **Should a token stop as soon as the last place that it could reach has filled?** It's reported as
+  trapped from then on, but a `run` or a `launch` still takes it to a pocket. That can take as many
+  moves as it would to settle there, and they count toward the limit of 10^18. Stopping it at once
+  would save them, but batches and single moves would then leave different counts and rotors.
 
 ## Rules that must always hold
 1. No token is lost or made up: settled, absorbed and moving tokens add up to those released.
@@ -25,6 +30,8 @@
 ## Other rules
 - A token takes the exit that the rotor points at, and then the rotor turns.
 - Tokens that compete for too little room aren't reported as trapped until that room has gone.
+- A `run` or a `launch` never moves a token from a node that has no path to a sink, or to a place
+  that ever had room. So in a network with no resting place, they move nothing.
 - A trapped token can still be moved by `step` or `send`, if its node has an exit.
 - A sink never uses its exits. A sink, or a place with room for 0, is never in the fill order.
 - `traffic` adds up all of a node's exits that lead to the same node.

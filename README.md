@@ -128,9 +128,10 @@ tokens round a cycle or stopped short. What's proved is that an answer which pas
 the rules above.
 
 ## What's only tested
-The first four are compared with a slow, plain model (tests/model.tests), on generated networks and
+The first five are compared with a slow, plain model (tests/model.tests), on generated networks and
 series of calls.
 - A `run` and a `launch` end, even when tokens are trapped.
+- They move no token from a node that never led to a resting place.
 - Where trapped tokens are left, and the traffic and rotors at the nodes from which none can rest.
   They're the same at every pace.
 - The order of the places that fill during one `send` or `run`.

@@ -131,7 +131,8 @@ pub fn Router.send(edit self, from: Int, count: Int) fails MoveError {
   if count > 0 { @ledger.send(from, count) }
 }
 
-// Releases one token, and moves it until it rests or can only go round in circles.
+// Releases one token, and moves it until it rests or is trapped. It may go on past the first node
+// at which it's trapped, as it would in a `run`.
 pub fn Router.launch(edit self, source: Int) -> Outcome fails MoveError {
   claim @network() == (old self).network()
   claim if succeeds { @ledger.has_released(old @ledger, source, 1) }
@@ -191,8 +192,9 @@ pub spec fn Router.has_launched(self, before: Router, outcome: Outcome) -> Bool 
     }
 }
 
-// Moves every token until it rests or is trapped. If a count would pass max_count, it fails, and
-// keeps the moves that it has made.
+// Moves every token until it rests or is trapped. One that's only trapped because places have
+// filled still goes on toward them, so that every pace ends alike. If a count would pass max_count,
+// it fails, and keeps the moves that it has made.
 pub fn Router.run(edit self, pace: Pace = :in_batches) fails MoveError {
   claim @ledger.has_same_releases(old @ledger)
   claim if succeeds { @has_finished() } else { @ledger.has_met_limit() }

@@ -3,11 +3,14 @@
 // A pocket is a group of nodes that all lead to each other, with no way out and no sink. Since
 // nodes use all of their exits in turn, every token comes to rest or enters a pocket, and one
 // that's in a pocket visits all of it. So a token fails to stop only if it's in a full pocket.
+//
+// The nodes from which no token could ever rest, even in an empty network, make one more pocket
+// between them. It never has room, so a token stops as soon as it comes to one of them.
 
 part proofs/traps
 
 import graph { Graph }
-import ./census { Place }
+import ./census { Census, Place }
 import ./closed_groups
 import ./ledger { Ledger, endless }
 import ./network { Network }
@@ -49,9 +52,8 @@ internal fn Pockets.new(network: Network) -> Pockets {
     if places.size == network.node_count() { result.fit(network, places) }
   }
 
-  components = links_of(network).strongly_connected_components()
-  labels = components.labels
-  var is_open = List.filled(components.count, false)
+  (labels, group_count) = groups_of(network)
+  var is_open = List.filled(group_count, false)
   for node, label in labels {
     invariant every done in 0..node { is_open[labels[done]] or is_enclosed(network, labels, done) }
 
@@ -60,7 +62,7 @@ internal fn Pockets.new(network: Network) -> Pockets {
     }
   }
 
-  // The components that aren't open are the pockets.
+  // The groups that aren't open are the pockets.
   var numbers = List<u32?>(), unfilled = List<List<u32>>()
   for label in 0..is_open.size {
     invariant numbers.size == label
@@ -91,7 +93,30 @@ internal fn Pockets.new(network: Network) -> Pockets {
   Pockets { pocket_of, unfilled }
 }
 
-// Whether a node isn't a sink, and its exits all stay in its own component.
+// Returns a label for each node, and a number that they're all below. Nodes share a label if they
+// lead to each other, or if no token could ever rest from either.
+fn groups_of(network: Network) -> (List<u32>, Size) {
+  claim result.0.size == network.node_count()
+
+  can_rest = could_ever_rest(network)
+  components = links_of(network).strongly_connected_components()
+  hopeless = u32(components.count)
+  labels = List.filled_by(can_rest.size, node => if can_rest[node] {
+    components.labels[node]
+  } else {
+    hopeless
+  })
+
+  (labels, components.count + 1)
+}
+
+// For each node, whether a token there could come to rest if every place were empty.
+fn could_ever_rest(network: Network) -> List<Bool> {
+  empty = Census.new(List.filled_by(network.node_count(), node => network.role(node)))
+  reach.can_reach_rest(network, empty.places)
+}
+
+// Whether a node isn't a sink, and its exits all stay in its own group.
 spec fn is_enclosed(network: Network, labels: [u32], node: Int) -> Bool {
   network.has(node)
     and labels.size == network.node_count()

@@ -135,6 +135,7 @@ pub fn Model.can_rest(self, from: Int) -> Bool { @reach(from).any(to => @has_roo
 
 fn Model.is_in_pocket(self, at: Int) -> Bool {
   @reach(at).all(to => @nodes[to].role != :absorb and @reach(to).has(at))
+    or @reach(at).all(to => @nodes[to].role is :pass | :settle(0))
 }
 
 // Compares all that a Router reports, apart from the order in which places filled.
