@@ -11,6 +11,7 @@ fn main() {
   drain_grid()
   for pace in Pace.all { follow_chain(pace) }
   fill_ring()
+  spread_from_hub()
 }
 
 fn ensure(holds: Bool, rule: Str) {
@@ -70,4 +71,23 @@ fn fill_ring() {
   }
 
   ensure(router.trapped().size == long, "each of them is reported")
+}
+
+// The hub has an exit to each of the other nodes, which are sinks.
+fn spread_from_hub() {
+  var router = Router.new(Network.filled_by(long + 1, node => {
+    if node < long {
+      Node { role: :absorb }
+    } else {
+      Node { exits: List.filled_by(long, to => to) }
+    }
+  }))
+
+  router.release(long, 7 * long + 3)
+  router.run()
+  start = Clock.monotonic()
+  for to in router.network().exits(long) {
+    ensure(router.traffic(long, to) == 7 + Int(to < 3), "a hub spreads its tokens evenly")
+    ensure(Clock.monotonic() - start < 20s, "a hub's traffic can be read in 20 seconds")
+  }
 }
