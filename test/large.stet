@@ -1,5 +1,5 @@
 // Runs networks of real size, which the tests are too small to show. It would panic on a wrong
-// answer, and wouldn't finish if a search or a run took quadratic time.
+// answer, and wouldn't finish if a search, a run or reading its results took quadratic time.
 
 import ../lattice { Cell, Lattice }
 import ../rotors { Network, Node, Pace, Router, Trapped }
@@ -11,11 +11,38 @@ fn main() {
   drain_grid()
   for pace in Pace.all { follow_chain(pace) }
   fill_ring()
-  spread_from_hub()
+  for pace in Pace.all { spread_from_hub(pace) }
 }
 
 fn ensure(holds: Bool, rule: Str) {
   if not holds { panic("it isn't so that {rule}") }
+}
+
+// Reads the counts of every node and every link, and sees that they add up.
+fn read_results(router: Router) {
+  start = Clock.monotonic()
+  network = router.network()
+  var unexplained = List.filled_by(network.node_count(), node => router.arrivals(node))
+  for from in 0..network.node_count() {
+    var sent = 0
+    for to in Set.of(network.exits(from)) {
+      count = router.traffic(from, to)
+      sent += count
+      unexplained[to] -= count
+      ensure(Clock.monotonic() - start < 20s, "the results can be read in 20 seconds")
+    }
+
+    ensure(sent == router.departures(from), "a node's links carry its departures")
+    turns = network.first_rotor(from) + sent
+    ensure(router.rotor(from) == turns % max(network.exits(from).size, 1), "its rotor has turned")
+    stayed = router.resting_at(from) + router.moving_at(from)
+    ensure(router.arrivals(from) == sent + stayed, "its other arrivals are still there")
+  }
+
+  ensure(
+    unexplained.all(count => count >= 0) and unexplained.sum() == router.released(),
+    "every arrival came by a link or was released",
+  )
 }
 
 fn grow_cluster() {
@@ -32,6 +59,8 @@ fn grow_cluster() {
       ensure(if is_filled { radius < 179.4 } else { radius > 177.4 }, "the cluster is round")
     }
   }
+
+  read_results(router)
 }
 
 fn drain_grid() {
@@ -42,6 +71,7 @@ fn drain_grid() {
   router.run(:in_one_leap)
   ensure(router.settled() == 101 * 101 and router.moving() == 0, "a grid fills and then drains")
   ensure(router.absorbed() == count - 101 * 101, "the other tokens are absorbed")
+  read_results(router)
 }
 
 // The chain ends at a place with room for two of its five tokens.
@@ -55,6 +85,7 @@ fn follow_chain(pace: Pace) {
   ensure(router.trapped().is_empty(), "a distant place counts as a way to rest")
   router.run(pace)
   ensure(router.trapped() == [Trapped { node: end, count: 3 }], "a chain's end traps the others")
+  read_results(router)
 }
 
 // The ring is one pocket, so every launch asks whether it's full.
@@ -71,23 +102,21 @@ fn fill_ring() {
   }
 
   ensure(router.trapped().size == long, "each of them is reported")
+  read_results(router)
 }
 
-// The hub has an exit to each of the other nodes, which are sinks.
-fn spread_from_hub() {
+// The hub is linked both ways to each of the other nodes, which have room for seven tokens.
+fn spread_from_hub(pace: Pace) {
   var router = Router.new(Network.filled_by(long + 1, node => {
-    if node < long {
-      Node { role: :absorb }
-    } else {
-      Node { exits: List.filled_by(long, to => to) }
-    }
+    if node == long { return Node { exits: List.filled_by(long, to => to) } }
+    Node { exits: [long], role: :settle(7) }
   }))
 
-  router.release(long, 7 * long + 3)
-  router.run()
-  start = Clock.monotonic()
-  for to in router.network().exits(long) {
-    ensure(router.traffic(long, to) == 7 + Int(to < 3), "a hub spreads its tokens evenly")
-    ensure(Clock.monotonic() - start < 20s, "a hub's traffic can be read in 20 seconds")
+  router.release(long, 6 * long + 3)
+  router.run(pace)
+  for node in 0..long {
+    ensure(router.resting_at(node) == 6 + Int(node < 3), "a hub spreads its tokens evenly")
   }
+
+  read_results(router)
 }
