@@ -34,7 +34,7 @@
   that ever had room. So in a network with no resting place, they move nothing.
 - A trapped token can still be moved by `step` or `send`, if its node has an exit.
 - A sink never uses its exits. A sink, or a place with room for 0, is never in the fill order.
-- `traffic` adds up all of a node's exits that lead to the same node.
+- `traffic` adds up all of a node's exits that lead to the same node, and `exit_traffic` doesn't.
 - A token that bounces off a lattice's edge uses that exit's turn, and arrives at its own node again.
 - `run(:singly)` starts from the lowest node, and finishes the moves outside pockets first.
 - `run(:in_batches)` does too. It then serves nodes in the order in which tokens came to wait there,

@@ -63,7 +63,8 @@ The demo draws a larger cluster in cluster.bmp: `stet build demo/main.stet -o tm
 | `run(pace)` | Moves every token until it rests or is trapped. |
 | `released()`, `settled()`, `absorbed()`, `moving()` | The totals. Trapped tokens count as moving. |
 | `arrivals(node)`, `departures(node)`, `resting_at(node)`, `moving_at(node)` | A node's counts. A release counts as an arrival. |
-| `traffic(from, to)` | How many tokens have taken a link. |
+| `traffic(from, to)` | How many tokens have gone from one node to another. It looks at all of the first one's exits. |
+| `exit_traffic(node, exit)` | How many have taken the exit at that position. Use it to read every link of a hub. |
 | `rotor(node)` | Which of a node's exits is next. |
 | `fill_order()` | The full places, in the order in which they filled. |
 | `trapped()` | Where there are tokens that can't reach a resting place, and how many. |

@@ -16,6 +16,12 @@ internal spec fn sent(exits: [u32], rotor: Int, count: Int, to: Int) -> Int {
   sent(exits, rotor, count - 1, to) + Int(exits[turned(exits.size, rotor, count - 1)] == to)
 }
 
+// How many of the next `count` tokens take the exit at one position, when they leave one at a time.
+internal spec fn taken(degree: Int, rotor: Int, count: Int, exit: Int) -> Int {
+  if count <= 0 { return 0 }
+  taken(degree, rotor, count - 1, exit) + Int(turned(degree, rotor, count - 1) == exit)
+}
+
 internal inline fn next(degree: Int, rotor: Int) -> Int {
   if rotor + 1 == degree { 0 } else { rotor + 1 }
 }
@@ -46,6 +52,15 @@ internal fn share(exits: [u32], rotor: Int, count: Int, to: Int) -> Int {
 
   proof whole_laps(exits, rotor, laps, extra, to)
   total
+}
+
+// Works out `taken` without taking any turns.
+internal fn exit_share(degree: Int, rotor: Int, count: Int, exit: Int) -> Int {
+  proved require 0 <= rotor < degree and 0 <= exit < degree and count >= 0
+  claim result == taken(degree, rotor, count, exit)
+
+  proof once_a_lap(degree, rotor, count, exit)
+  count / degree + Int((exit - rotor).floor_mod(degree) < count % degree)
 }
 
 // Adds each node's share of `count` tokens to its total, and returns where that leaves the rotor.
@@ -135,4 +150,14 @@ internal proof fn first_lap_reaches_all(exits: [u32], rotor: Int, count: Int, to
   claim sent(exits, rotor, count, to) == 0 or sent(exits, rotor, min(count, exits.size), to) > 0
 
   if count > exits.size { first_lap_reaches_all(exits, rotor, count - exits.size, to) }
+}
+
+// An exit is taken once in each whole lap, and once more if the last part of a lap gets to it.
+proof fn once_a_lap(degree: Int, rotor: Int, count: Int, exit: Int) {
+  require 0 <= rotor < degree, 0 <= exit < degree, count >= 0
+  decreases count
+  claim taken(degree, rotor, count, exit)
+    == count / degree + Int((exit - rotor).floor_mod(degree) < count % degree)
+
+  if count > 0 { once_a_lap(degree, rotor, count - 1, exit) }
 }

@@ -336,12 +336,28 @@ pub fn Router.departures(self, node: Int) -> Int {
   @ledger.departures[node]
 }
 
-// How many tokens have gone from one node straight to another, by any exit that leads there.
+// How many tokens have gone from one node straight to another, by any exit that leads there. It
+// looks at all of the node's exits, so use `exit_traffic` to read every link of a hub.
 pub fn Router.traffic(self, from: Int, to: Int) -> Int {
   require @network().has(from), @network().has(to)
   claim result == ledger.traffic(@network(), from, @departures(from), to)
 
   rotor.share(@network().exits(from), @network().first_rotor(from), @departures(from), to)
+}
+
+// How many tokens have left a node by the exit at one position among its exits. It panics if
+// there's no such exit.
+pub fn Router.exit_traffic(self, from: Int, exit: Int) -> Int {
+  require @network().has(from), 0 <= exit < @network().exits(from).size
+  claim result == rotor.taken(
+    @network().exits(from).size,
+    @network().first_rotor(from),
+    @departures(from),
+    exit,
+  )
+
+  degree = @network().exits(from).size
+  rotor.exit_share(degree, @network().first_rotor(from), @departures(from), exit)
 }
 
 // The position, among a node's exits, of the one that the next token will take. It's 0 if the node

@@ -16,6 +16,7 @@ test "a node uses its exits in turn, beginning at its rotor" {
   expect List.filled_by(5, _ => router.step(0)) == [2, 1, 1, 2, 1]
   expect router.rotor(0) == 0 and router.departures(0) == 5
   expect router.traffic(0, 1) == 3 and router.traffic(0, 2) == 2 and router.traffic(1, 0) == 0
+  expect [0, 1, 2].map(exit => router.exit_traffic(0, exit)) == [1, 2, 2]
   expect [0, 1, 2].map(node => router.arrivals(node)) == [6, 3, 2]
   expect [0, 1, 2].map(node => router.resting_at(node)) == [0, 2, 2]
   expect [0, 1, 2].map(node => router.moving_at(node)) == [1, 1, 0]
@@ -253,10 +254,10 @@ test "a run can reach the limit, and one that would pass it keeps the moves that
   expect router.traffic(2, 0) == 1 and router.moving_at(0) == 1 and router.trapped().is_empty()
 }
 
-test "reading a node that doesn't exist panics, and launching from one is refused" {
+test "reading a node or an exit that doesn't exist panics, and a launch from there is refused" {
   sim.allow_panics(1)
   var router = fork()
-  (node, reading) = (each(-1, 3), each(0..7))
+  (node, reading) = (each(-1, 3), each(0..9))
   expect router.launch(node) fails :no_such_node(node)
   expect tasks.isolated(() => match reading {
     0 => router.arrivals(node)
@@ -265,6 +266,8 @@ test "reading a node that doesn't exist panics, and launching from one is refuse
     3 => router.moving_at(node)
     4 => router.rotor(node)
     5 => router.traffic(node, 0)
-    else => router.traffic(0, node)
+    6 => router.traffic(0, node)
+    7 => router.exit_traffic(node, 0)
+    else => router.exit_traffic(0, node)
   }) fails tasks.StopReport { .. }
 }

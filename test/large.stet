@@ -25,8 +25,8 @@ fn read_results(router: Router) {
   var unexplained = List.filled_by(network.node_count(), node => router.arrivals(node))
   for from in 0..network.node_count() {
     var sent = 0
-    for to in Set.of(network.exits(from)) {
-      count = router.traffic(from, to)
+    for exit, to in network.exits(from) {
+      count = router.exit_traffic(from, exit)
       sent += count
       unexplained[to] -= count
       ensure(Clock.monotonic() - start < 20s, "the results can be read in 20 seconds")

@@ -8,6 +8,7 @@ pub data Model {
   resting: List<Int>,
   moving: List<Int>,
   traffic: Map<(Int, Int), Int> = Map(),
+  exit_traffic: Map<(Int, Int), Int> = Map(),
   fill_order: List<Int> = [],
 }
 
@@ -93,6 +94,7 @@ fn Model.walk(edit self, start: Int, must_wait: fn(Int) -> Bool) {
 fn Model.leave(edit self, from: Int) -> Int {
   edit node = @nodes[from]
   to = node.exits[node.rotor]
+  @exit_traffic.increment((from, node.rotor))
   node.rotor = (node.rotor + 1) % node.exits.size
   @moving[from] -= 1
   @traffic.increment((from, to))
@@ -177,6 +179,9 @@ fn Model.expect_same_at(self, router: Router, at: Int) {
   expect router.resting_at(at) == @resting[at] and router.moving_at(at) == @moving[at]
   expect router.rotor(at) == @nodes[at].rotor
   expect List.filled_by(@nodes.size, to => router.traffic(at, to)) == sent
+  for exit in 0..@nodes[at].exits.size {
+    expect router.exit_traffic(at, exit) == (@exit_traffic.get((at, exit)) else 0)
+  }
 }
 
 // There are few nodes, so that generated exits often form loops and pockets.
