@@ -87,7 +87,8 @@ A run has no time limit, and a network that keeps sending tokens back can take v
 These hold after any series of calls, at any pace.
 
 Counts
-- Settled, absorbed and moving tokens add up to those released.
+- Settled, absorbed and moving tokens add up to those released, and each total is the sum of the
+  nodes' own counts.
 - A node's rotor, its traffic and its neighbors' arrivals are just what using its exits in turn gives.
 - A place keeps as many of its arrivals as it has room for, and no more. A resting token stays there.
 - A `release`, a `step` or a `send` that fails changes nothing, a valid one isn't refused, and none

@@ -258,12 +258,28 @@ pub fn Router.released(self) -> Int {
   @ledger.released
 }
 
-pub fn Router.settled(self) -> Int { @ledger.census.settled }
+pub fn Router.settled(self) -> Int {
+  claim result
+    == range_list(0, @network().node_count())
+      .sum(node => if @network().role(node) == :absorb { 0 } else { @resting_at(node) })
 
-pub fn Router.absorbed(self) -> Int { @ledger.census.absorbed }
+  @ledger.census.settled
+}
+
+pub fn Router.absorbed(self) -> Int {
+  claim result
+    == range_list(0, @network().node_count())
+      .sum(node => if @network().role(node) == :absorb { @resting_at(node) } else { 0 })
+
+  @ledger.census.absorbed
+}
 
 // The tokens that haven't come to rest, including any that are trapped.
-pub fn Router.moving(self) -> Int { @ledger.census.moving }
+pub fn Router.moving(self) -> Int {
+  claim result == range_list(0, @network().node_count()).sum(node => @moving_at(node))
+
+  @ledger.census.moving
+}
 
 // The moving tokens that have no path to a sink or to a place with room, in order of their nodes.
 // It searches the whole network, unless no token is moving.
