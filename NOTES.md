@@ -9,13 +9,16 @@
 - **Where is a trapped token left?** It would never stop, so the spec doesn't say. It's moved until
   it's in a pocket, and is left where it came in. A pocket is a group of nodes that all lead to each
   other, with no way out and no sink. The nodes that never led to a resting place count as one too.
-  If too many come into one pocket by different nodes, `run` gives its room to those at the
-  lowest nodes, and `launch` to those that come first. Either way as many settle and are trapped, but
-  the rotors and traffic inside that pocket can differ, and can also depend on moves made by hand.
+  If too many come into one pocket by different nodes, `run` gives its room to those at the lowest
+  nodes, and `launch` to those that come first. Either way as many settle and are trapped, but the
+  rotors and traffic inside that pocket can differ, and can also depend on moves made by hand.
 - **Should a token stop as soon as the last place that it could reach has filled?** It's reported as
   trapped from then on, but a `run` or a `launch` still takes it to a pocket. That can take as many
   moves as it would to settle there, and they count toward the limit of 10^18. Stopping it at once
   would save them, but batches and single moves would then leave different counts and rotors.
+- **Should `run(:singly)` fill places in the order that launches would?** It may not, because tokens
+  that come to a pocket wait there until all have come, and then go on from the lowest node. If each
+  went all the way, a pocket with too little room would end differently at each pace.
 
 ## Rules that must always hold
 1. No token is lost or made up: settled, absorbed and moving tokens add up to those released.

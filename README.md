@@ -69,16 +69,22 @@ The demo draws a larger cluster in cluster.bmp: `stet build demo/main.stet -o tm
 | `fill_order()` | The full places, in the order in which they filled. |
 | `trapped()` | Where there are tokens that can't reach a resting place, and how many. |
 
-`run` has three paces, which differ only in speed and in the fill order. These times are for one core.
+`run` has three paces. When it succeeds, they differ only in speed and in the fill order. These times
+are for one core.
 
 | Pace | A cluster of 100,000 | A cluster of a million | 10^12 tokens off a 101 by 101 grid | Fill order |
 |-|-|-|-|-|
-| `:singly` | 8 s | | | One token after another |
+| `:singly` | 8 s | | | As single tokens filled them |
 | `:in_batches`, the default | 12 s | | 5 s | As the batches filled them |
 | `:in_one_leap` | 0.3 s | 20 s, 220 MB | 0.04 s | None, so `fill_order` fails |
 
-A leap estimates how many tokens each node will send, and corrects that to the exact answer. It needs
-links that go both ways, as a lattice's usually do, and on other networks it runs in batches.
+At any pace, tokens that come to a group of nodes with no way out and no sink wait there until all
+have come. If the fill order has to be that of each token going all the way in its turn, use `launch`.
+
+A leap estimates how many tokens each node will send, and corrects that to the exact answer. It works
+over the whole network, so batches are faster for a small cluster on a much larger lattice. It needs
+links that go both ways equally often, as a lattice's usually do. On other networks it may run in
+batches, but don't count on a fill order.
 
 At most 10^18 tokens can be released, or can leave one node, and a call fails before it passes that.
 A run has no time limit, and a network that keeps sending tokens back can take very many moves.

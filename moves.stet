@@ -12,7 +12,7 @@ import ./traps { Pockets }
 // More than max_count tokens would have left one node.
 internal data Overflow {}
 
-// Takes each token all the way before it moves the next.
+// Takes each token as far as it may go before it moves the next.
 internal fn singly(edit ledger: Ledger, held: [Int]) fails Overflow {
   require held.size == ledger.network.node_count()
   proved require every count in held { count >= 0 }

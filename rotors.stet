@@ -37,14 +37,16 @@ MoveError is Shown {
   }
 }
 
-// How `run` moves tokens. The choice affects only its speed and the fill order.
+// How `run` moves tokens. If it succeeds, the choice affects only its speed and the fill order.
 pub type Pace =
-  // Each token goes all the way before the next one starts.
+  // One token at a time. Those that come to a pocket, which is a group of nodes with no way out and
+  // no sink, wait there until all have come. `launch` takes each token all the way instead.
   | singly
   // Each node sends on all of its tokens at once.
   | in_batches
   // Works out how it all ends, without the moves in between, and so without a fill order. It's by
-  // far the fastest on a large lattice. A network with one-way links is run in batches instead.
+  // far the fastest when tokens cover much of a large lattice. On a network with one-way links, it
+  // may run in batches instead.
   | in_one_leap
 
 // How a token's walk ended, and at which node.

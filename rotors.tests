@@ -227,6 +227,23 @@ test "a run takes single tokens from the lowest node first, and moves those in p
   expect router.fill_order() == [5, 4, 1]
 }
 
+test "single tokens wait where they enter a pocket, and launched ones don't" {
+  // The source feeds two loops, each of which has room for one token.
+  var singly = Router.new(Network.new([
+    Node { exits: [3, 1] },
+    Node { exits: [2] },
+    Node { exits: [1], role: :settle(1) },
+    Node { exits: [4] },
+    Node { exits: [3], role: :settle(1) },
+  ]))
+
+  var launched = copy singly
+  singly.release(0, 2)
+  singly.run(:singly)
+  for _ in 0..2 { _ = launched.launch(0) }
+  expect singly.fill_order() == [2, 4] and launched.fill_order() == [4, 2]
+}
+
 test "a batch fills places an exit at a time, beginning at the rotor" {
   var sent = Router.new(Network.new([
     Node { exits: [1, 2], rotor: 1 },
