@@ -38,6 +38,21 @@ internal spec fn Place.plays(self, role: Role) -> Bool {
   }
 }
 
+// Returns a place that has this role and these tokens. As many as it has room for come to rest.
+internal fn Place.new(role: Role, tokens: Int) -> Place {
+  proved require tokens >= 0 and not (role is :settle(room) and room < 0)
+  claim result.plays(role) and result.is_sound() and result.tokens() == tokens
+
+  match role {
+    :pass => Place { capacity: 0, absorbs: false, moving: tokens }
+    :settle(room) => {
+      resting = min(tokens, room)
+      Place { capacity: room, absorbs: false, resting, moving: tokens - resting }
+    }
+    :absorb => Place { capacity: 0, absorbs: true, resting: tokens }
+  }
+}
+
 internal type Census {
   pub readonly places: List<Place>,
   pub readonly settled: Int = 0,
@@ -61,13 +76,30 @@ internal fn Census.new(roles: [Role]) -> Census {
   claim result.places.size == roles.size and result.total() == 0
   claim every node, place in result.places { place.plays(roles[node]) and place.tokens() == 0 }
 
-  places = roles.map(role => match role {
-    :pass => Place { capacity: 0, absorbs: false }
-    :settle(room) => Place { capacity: room, absorbs: false }
-    :absorb => Place { capacity: 0, absorbs: true }
-  })
+  Census { places: roles.map(role => Place.new(role, 0)) }
+}
 
-  Census { places }
+// Counts places that already have tokens. `filled` has a place for each time that it became full,
+// and one that's full now is listed by the last of those.
+internal fn Census.of(take places: List<Place>, filled: [Int]) -> Census {
+  proved require every place in places { place.is_sound() }
+  proved require every node in filled { 0 <= node < places.size }
+  proved require every node, place in places { not place.has_filled() or filled.has(node) }
+  claim result.places == old places
+
+  var fill_order = List<Int>(), is_listed = List.filled(places.size, false)
+  for node in reverse filled {
+    if places[node].has_filled() and not is_listed[node] {
+      is_listed[node] = true
+      fill_order.push(node)
+    }
+  }
+
+  fill_order.reverse()
+  settled = places.sum(place => if place.absorbs { 0 } else { place.resting })
+  absorbed = places.sum(place => if place.absorbs { place.resting } else { 0 })
+  moving = places.sum(place => place.moving)
+  Census { places, settled, absorbed, moving, fill_order }
 }
 
 // Puts tokens on a node. As many as it has room for come to rest there.

@@ -16,3 +16,10 @@ test "only places where tokens settle ever fill" {
   expect census.absorbed == 10 and census.settled == 2 and census.moving == 38
   expect census.fill_order == [4, 3]
 }
+
+test "places that already have tokens are counted, and listed by when they last filled" {
+  roles: List<Role> = [:settle(2), :settle(5), :settle(3), :absorb, :pass]
+  census = Census.of(roles.map(role => Place.new(role, 3)), [0, 1, 2, 3, 0, 4])
+  expect census.settled == 8 and census.absorbed == 3 and census.moving == 4
+  expect census.fill_order == [2, 0]
+}

@@ -24,8 +24,8 @@ internal proof fn keeps_its_tokens(group: [Bool], before: Ledger, after: Ledger)
   spec span = Span {
     network: before.network,
     group,
-    before: before.departures,
-    after: after.departures,
+    before: before.recent(),
+    after: after.recent(),
   }
 
   prove every to in nodes {

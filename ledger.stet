@@ -1,5 +1,8 @@
 // The state of a simulation, and the only code that changes it. The claims on Ledger are the
 // package's rules, so they hold whichever moves the other modules choose to make.
+//
+// A ledger is for one fixed network. When that changes, a new ledger carries on from the old one,
+// as if each token had been released where it then stood.
 
 import ./census { Census }
 import ./least_action
@@ -21,10 +24,15 @@ internal type Ledger {
   pub readonly released_at: List<Int>,
   pub readonly departures: List<Int>,
   pub readonly rotors: List<u32>,
+
+  // How many of each node's departures were made under earlier ledgers.
+  pub readonly earlier: List<Int>,
 }
   claim @census.places.size == @network.node_count() and @rotors.size == @network.node_count()
   claim @released_at.size == @network.node_count() and @departures.size == @network.node_count()
   claim every node, place in @census.places { place.plays(@network.role(node)) }
+  claim @earlier.size == @network.node_count()
+  claim every node, count in @earlier { 0 <= count <= @departures[node] }
 
   // No token is lost or made up.
   claim @census.total() == @released and @released == @released_at.sum()
@@ -32,25 +40,32 @@ internal type Ledger {
   claim 0 <= @released <= max_count and every count in @departures { 0 <= count <= max_count }
 
   // No token passes a place that has room for it.
-  claim every node, count in @departures {
+  claim every node, count in @recent() {
     count == 0 or (not @census.places[node].has_room() and not @network.exits(node).is_empty())
   }
 
   // A rotor has turned once for each token that has left its node.
   claim every node, at in @rotors {
-    at == rotor.turned(@network.exits(node).size, @network.first_rotor(node), @departures[node])
+    at == rotor.turned(@network.exits(node).size, @network.first_rotor(node), @recent()[node])
   }
 
   // The tokens that are at a node or have left it are those that were released or sent there.
   claim every node, place in @census.places {
-    place.tokens() + @departures[node] == @released_at[node] + inflow(@network, @departures, node)
+    place.tokens() + @recent()[node] == @released_at[node] + inflow(@network, @recent(), node)
   }
 
   // No token has made a move that another order of moves could have spared it.
-  claim least_action.is_needed(@network, @released_at, @departures)
+  claim least_action.is_needed(@network, @released_at, @recent())
 
   // Nothing is ever undone.
   claim every method { @follows(old self) }
+
+// Each node's departures under this ledger.
+internal spec fn Ledger.recent(self) -> List<Int> { since(@earlier, @departures) }
+
+spec fn since(earlier: [Int], departures: [Int]) -> List<Int> {
+  range_list(0, min(earlier.size, departures.size)).map(node => departures[node] - earlier[node])
+}
 
 // How many of the first `count` tokens to leave one node go to another.
 internal spec fn traffic(network: Network, from: Int, count: Int, to: Int) -> Int {
@@ -66,12 +81,32 @@ internal spec fn inflow(network: Network, departures: [Int], to: Int) -> Int {
 internal fn Ledger.new(take network: Network) -> Ledger {
   claim result.network == old network and result.released == 0
   claim every count in result.released_at { count == 0 }
+  claim every count in result.earlier { count == 0 }
 
   size = network.node_count()
   census = Census.new(List.filled_by(size, node => network.role(node)))
+  Ledger.resume(network, census, List.filled(size, 0))
+}
+
+// Starts with tokens already on the network, and with departures that count toward max_count.
+internal fn Ledger.resume(
+  take network: Network,
+  take census: Census,
+  take departures: List<Int>,
+) -> Ledger {
+  proved require census.places.size == network.node_count() and census.total() <= max_count
+  proved require every node, place in census.places { place.plays(network.role(node)) }
+  proved require departures.size == network.node_count()
+  proved require every count in departures { 0 <= count <= max_count }
+  claim result.network == old network and result.census == old census
+  claim result.departures == old departures and result.earlier == old departures
+  claim every node, count in result.released_at { count == result.census.places[node].tokens() }
+
+  size = network.node_count()
+  released = census.settled + census.absorbed + census.moving
+  released_at = census.places.map(place => place.resting + place.moving)
   rotors = List.filled_by(size, node => u32(network.first_rotor(node)))
-  zeros = List.filled(size, 0)
-  Ledger { network, census, released: 0, released_at: zeros, departures: zeros, rotors }
+  Ledger { network, census, released, released_at, departures, rotors, earlier: departures }
 }
 
 internal fn Ledger.release(edit self, node: Int, count: Int) {
@@ -96,8 +131,8 @@ internal inline fn Ledger.step(edit self, from: Int) -> Int {
   exits = @network.exits(from)
   at = @rotors[from]
   to = Int(exits[at])
-  proof more_turns(@network, @departures, from, 1)
-  proof least_action.send_keeps_needed(@network, @released_at, @departures, from, 1)
+  proof more_turns(@network, @recent(), from, 1)
+  proof least_action.send_keeps_needed(@network, @released_at, @recent(), from, 1)
   proof rotor.one_more_turn(exits.size, at, 0)
   @rotors[from] = u32(rotor.next(exits.size, at))
   @departures[from] += 1
@@ -117,8 +152,8 @@ internal inline fn Ledger.send(edit self, from: Int, count: Int) {
   }
 
   exits = @network.exits(from)
-  proof more_turns(@network, @departures, from, count)
-  proof least_action.send_keeps_needed(@network, @released_at, @departures, from, count)
+  proof more_turns(@network, @recent(), from, count)
+  proof least_action.send_keeps_needed(@network, @released_at, @recent(), from, count)
   @census.remove(from, count)
   @rotors[from] = u32(deal(edit @census, exits, @rotors[from], count))
   @departures[from] += count
@@ -177,6 +212,7 @@ internal fn Ledger.leap(edit self, counts: [Int], ranks: [u32]) {
   claim every node, count in counts { @departures[node] == (old @departures)[node] + count }
 
   var departures = copy @departures, rotors = copy @rotors, incoming = List.filled(counts.size, 0)
+  spec var recent: List<Int> = @recent()
   for from, count in counts {
     invariant departures.size == counts.size and rotors.size == counts.size
     invariant incoming.size == counts.size and incoming.sum() == counts[..from].sum()
@@ -184,32 +220,35 @@ internal fn Ledger.leap(edit self, counts: [Int], ranks: [u32]) {
       gone == @departures[node] + if node < from { counts[node] } else { 0 }
     }
 
+    invariant recent.size == counts.size
+      and every node, gone in recent { gone == departures[node] - @earlier[node] }
     invariant every node, at in rotors {
-      at == rotor.turned(@network.exits(node).size, @network.first_rotor(node), departures[node])
+      at == rotor.turned(@network.exits(node).size, @network.first_rotor(node), recent[node])
     }
 
     invariant every to, more in incoming {
-      more >= 0 and inflow(@network, departures, to) == inflow(@network, @departures, to) + more
+      more >= 0 and inflow(@network, recent, to) == inflow(@network, @recent(), to) + more
     }
 
     invariant every node in 0..from {
-      counts[node] == 0 or leads_down(@network, departures[node], counts, ranks, node)
+      counts[node] == 0 or leads_down(@network, recent[node], counts, ranks, node)
     }
 
     if count == 0 { continue }
 
     exits = @network.exits(from)
-    proof more_turns(@network, departures, from, count)
+    proof more_turns(@network, recent, from, count)
     rotors[from] = u32(rotor.add_shares(edit incoming, exits, rotors[from], count))
     departures[from] += count
+    spec recent = recent.with_item_at(from, recent[from] + count)
 
     last = exits[rotor.previous(exits.size, rotors[from])]
-    proof rotor.one_more_turn(exits.size, @network.first_rotor(from), departures[from] - 1)
+    proof rotor.one_more_turn(exits.size, @network.first_rotor(from), recent[from] - 1)
     if counts[last] > 0 and ranks[last] >= ranks[from] { panic("a leap goes round a cycle") }
   }
 
   @census.exchange(incoming, counts)
-  proof no_cycles.leap_keeps_needed(@network, @released_at, @departures, departures, counts, ranks)
+  proof no_cycles.leap_keeps_needed(@network, @released_at, @recent(), recent, counts, ranks)
   @departures = departures
   @rotors = rotors
 }
@@ -224,9 +263,10 @@ internal inline fn Ledger.can_send(self, from: Int, count: Int) -> Bool {
 // Whether this has all the releases, moves and resting tokens of `before`, and its fill order.
 internal spec fn Ledger.follows(self, before: Ledger) -> Bool {
   @network == before.network
+    and @earlier == before.earlier
     and @census.follows(before.census)
     and least_action.is_at_most(before.released_at, @released_at)
-    and least_action.is_at_most(before.departures, @departures)
+    and least_action.is_at_most(before.recent(), @recent())
 }
 
 // Whether no node has more moving tokens than its number in `held`.
@@ -240,9 +280,10 @@ internal spec fn Ledger.has_met_limit(self) -> Bool {
   any node, place in @census.places { @departures[node] + place.moving > max_count }
 }
 
-// Whether two ledgers are for the same network, and have had as many tokens released at each node.
+// Whether two ledgers are for the same network, began with the same departures, and have had as
+// many tokens released at each node.
 internal spec fn Ledger.has_same_releases(self, other: Ledger) -> Bool {
-  @network == other.network and @released_at == other.released_at
+  @network == other.network and @earlier == other.earlier and @released_at == other.released_at
 }
 
 // Whether this has had the same releases as `before`, and then `count` more tokens at one node.
@@ -257,6 +298,7 @@ internal spec fn Ledger.has_released(self, before: Ledger, node: Int, count: Int
 internal spec fn Ledger.has_sent(self, before: Ledger, from: Int, count: Int) -> Bool {
   @has_same_releases(before)
     and @departures == before.departures.with_item_at(from, before.departures[from] + count)
+    and @recent() == before.recent().with_item_at(from, before.recent()[from] + count)
 }
 
 proof fn more_turns(network: Network, departures: [Int], from: Int, count: Int) {

@@ -142,7 +142,7 @@ pub fn Router.launch(edit self, source: Int) -> Outcome fails MoveError {
 
   // The only moves are those of one walk from the source.
   claim if succeeds {
-    walk.leads(@network(), (old @ledger).departures, source, @ledger.departures, result.node())
+    walk.leads(@network(), (old @ledger).recent(), source, @ledger.recent(), result.node())
   }
 
   // It's refused as a release would be, or else fails only at the limit.
@@ -163,8 +163,8 @@ pub fn Router.launch(edit self, source: Int) -> Outcome fails MoveError {
     // The new token is at `at`, and every other token is where it was.
     invariant @network().has(at) and @ledger.census.has_gained((old @ledger).census, at, 1)
     invariant steps >= 0
-      and walk.after(@network(), (old @ledger).departures, source, steps)
-        == walk.Walker { at, departures: @ledger.departures }
+      and walk.after(@network(), (old @ledger).recent(), source, steps)
+        == walk.Walker { at, departures: @ledger.recent() }
 
     proof @ledger.census.gains_one((old @ledger).census, at)
     if @pockets.is_full_at(at, @ledger.network, @ledger.census.places) { return :trapped(at) }
@@ -339,7 +339,10 @@ pub fn Router.moving_at(self, node: Int) -> Int {
 // How many times a token has come to a node, whether along a link or by being released there.
 pub fn Router.arrivals(self, node: Int) -> Int {
   require @network().has(node)
-  claim result == @ledger.released_at[node] + ledger.inflow(@network(), @ledger.departures, node)
+  claim result
+    == @ledger.earlier[node]
+      + @ledger.released_at[node]
+      + ledger.inflow(@ledger.network, @ledger.recent(), node)
   claim never panics
 
   proof @ledger.census.total_bounds_each_place()

@@ -60,7 +60,7 @@ proof fn is_never_behind(finished: Ledger, other: Ledger) {
 
   claim every node, place in places {
     place.resting >= other.census.places[node].resting
-      and (other.departures[node] <= finished.departures[node]
+      and (other.recent()[node] <= finished.recent()[node]
         or (finished.census.moving > 0 and not can_rest(finished, node)))
   }
 
@@ -84,33 +84,33 @@ proof fn bounds_outside(finished: Ledger, other: Ledger, trap: [Bool]) {
 
   claim every node, place in places {
     place.resting >= other.census.places[node].resting
-      and (trap[node] or other.departures[node] <= finished.departures[node])
+      and (trap[node] or other.recent()[node] <= finished.recent()[node])
   }
 
   spec padded = range_list(0, places.size)
-    .map(node => if trap[node] { other.departures[node] } else { finished.departures[node] })
+    .map(node => if trap[node] { other.recent()[node] } else { finished.recent()[node] })
   prove every to in 0..places.size {
-    trap[to] or inflow(network, padded, to) == inflow(network, finished.departures, to)
+    trap[to] or inflow(network, padded, to) == inflow(network, finished.recent(), to)
   } by {
     if not trap[to] {
       prove every from in 0..places.size {
         not trap[from]
           or (traffic(network, from, padded[from], to) == 0
-            and traffic(network, from, finished.departures[from], to) == 0)
+            and traffic(network, from, finished.recent()[from], to) == 0)
       }
 
       sum_same(
         range_list(0, places.size),
         from => traffic(network, from, padded[from], to),
-        from => traffic(network, from, finished.departures[from], to),
+        from => traffic(network, from, finished.recent()[from], to),
       )
     }
   }
 
-  prove least_action.is_enough(network, other.released_at, padded, other.departures)
+  prove least_action.is_enough(network, other.released_at, padded, other.recent())
   prove every to in 0..places.size {
-    inflow(network, other.departures, to) <= inflow(network, padded, to)
+    inflow(network, other.recent(), to) <= inflow(network, padded, to)
   } by {
-    least_action.inflow_grows(network, other.departures, padded, to)
+    least_action.inflow_grows(network, other.recent(), padded, to)
   }
 }
