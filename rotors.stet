@@ -2,6 +2,7 @@
 
 pub module
 
+import ./changes
 import ./ledger { Ledger }
 import ./moves
 import ./network
@@ -9,11 +10,15 @@ import ./reach
 import ./rotor
 import ./traps { Pockets }
 import ./walk
+import ./wiring { Wiring }
 
 pub type Network = network.Network
 pub type Node = network.Node
 pub type Role = network.Role
 pub type NetworkError = network.NetworkError
+pub type Change = changes.Change
+pub type ChangeError = changes.ChangeError
+pub type Refusal = changes.Refusal
 
 // The most tokens that can be released, and the most that can leave any one node.
 pub const max_count = ledger.max_count
@@ -73,13 +78,17 @@ OrderSkipped is Shown {
 // A network with tokens on it. The methods that read it panic if a node isn't in the network.
 pub type Router {
   internal readonly ledger: Ledger,
+  internal readonly wiring: Wiring = Wiring {},
   pockets: Pockets,
   knows_fill_order: Bool = true,
 }
   claim @pockets.fit(@ledger.network, @ledger.census.places)
 
-  // No token that has come to rest moves again, and a place that fills later is listed later.
-  claim every method { @ledger.follows(old @ledger) }
+  // Until the network is changed, no token that has come to rest moves again, and a place that
+  // fills later is listed later.
+  claim every method except [change] {
+    @ledger.follows(old @ledger) and identical(@wiring, old @wiring)
+  }
 
   // Only a leap loses the fill order, and it can't be found again.
   claim every method except [run, move_all_but] { @knows_fill_order == old @knows_fill_order }
@@ -219,6 +228,17 @@ pub spec fn Router.has_finished(self) -> Bool {
   every node in 0..@network().node_count() { @moving_at(node) == 0 or @is_trapped_at(node) }
 }
 
+// Makes each change in turn, or none of them if one is wrong. It takes about as long as building
+// the router did, however few the changes are, so give those that belong together in one list.
+pub fn Router.change(edit self, list: [Change]) fails ChangeError {
+  claim if fails { identical(self, old self) }
+
+  (next_ledger, next_wiring) = changes.carry_out(list, @ledger, @wiring)
+  @pockets = Pockets.new(next_ledger.network)
+  @ledger = next_ledger
+  @wiring = next_wiring
+}
+
 fn Router.move_all_but(edit self, held: [Int], pace: Pace) fails MoveError {
   proved require held.size == @network().node_count() and every count in held { count >= 0 }
   claim @ledger.has_same_releases(old @ledger) and identical(@pockets, old @pockets)
@@ -252,7 +272,8 @@ fn Router.check_send(self, from: Int, count: Int) fails MoveError {
   if count > max_count - @departures(from) { fail :count_too_large }
 }
 
-pub fn Router.network(self) -> read Network { @ledger.network }
+// The network as it now stands.
+pub fn Router.network(self) -> read Network { @wiring.network(@ledger) }
 
 pub fn Router.released(self) -> Int {
   claim result == @settled() + @absorbed() + @moving()
@@ -321,10 +342,13 @@ pub spec fn Router.is_trapped_at(self, node: Int) -> Bool {
 // The tokens that have settled at a node, or that it has absorbed.
 pub fn Router.resting_at(self, node: Int) -> Int {
   require @network().has(node)
+
+  // Tokens that left before the last change may have found another role here.
+  spec offered = @arrivals(node) - @ledger.earlier[node]
   claim match @network().role(node) {
     :pass => result == 0
-    :settle(room) => result == min(room, @arrivals(node))
-    :absorb => result == @arrivals(node)
+    :settle(room) => result == min(room, offered)
+    :absorb => result == offered
   }
 
   @ledger.census.places[node].resting

@@ -4,26 +4,25 @@
 // moves. These are drawn so that both are common.
 
 import random { Rng }
-import rotors { Network, Node, Pace, Role, Router }
+import rotors { Change, Network, Node, Pace, Role, Router }
 import ./model { Model }
 
-type Call = release | step | send | launch | run
+type Call = release | step | send | launch | run | change
 type Shape = tangled | downhill | two_way
 
 fn draw<T: Copy>(edit rng: Rng, choices: [T]) -> T { choices[rng.below(choices.size)] }
 
+fn draw_role(edit rng: Rng) -> Role {
+  match rng.below(12) {
+    0 => :absorb
+    1..=5 => :pass
+    else => :settle(rng.below(5))
+  }
+}
+
 fn draw_nodes(edit rng: Rng, shape: Shape) -> List<Node> {
   size = 2 + rng.below(8)
-  var nodes = List.filled_by(size, _ => {
-    role: Role = match rng.below(12) {
-      0 => :absorb
-      1..=5 => :pass
-      else => :settle(rng.below(5))
-    }
-
-    Node { role }
-  })
-
+  var nodes = List.filled_by(size, _ => Node { role: draw_role(edit rng) })
   for _ in 0..size + rng.below(2 * size) {
     (from, to) = (rng.below(size), rng.below(size))
     match shape {
@@ -42,13 +41,34 @@ fn draw_nodes(edit rng: Rng, shape: Shape) -> List<Node> {
   nodes
 }
 
-fn expect_same_history(edit rng: Rng, shape: Shape, paces: [Pace]) {
+// A few of the changes are wrong.
+fn draw_changes(edit rng: Rng, nodes: [Node]) -> List<Change> {
+  var changes = List<Change>()
+  for _ in 0..rng.below(5) {
+    from = rng.below(nodes.size)
+    match rng.below(24) {
+      0 => changes.push(:set_role(draw(edit rng, [-1, from, nodes.size]), :settle(-1)))
+      else => changes.push(:set_role(from, draw_role(edit rng)))
+    }
+  }
+
+  changes
+}
+
+fn refusal(edit router: Router, changes: [Change]) -> rotors.ChangeError? {
+  router.change(changes) catch error { return error }
+  none
+}
+
+const moves: List<Call> = [:release, :release, :release, :step, :send, :launch, :run]
+
+fn expect_same_history(edit rng: Rng, shape: Shape, paces: [Pace], calls: [Call] = moves) {
   nodes = draw_nodes(edit rng, shape)
   var router = Router.new(Network.new(nodes)), model = Model.new(nodes), may_have_leapt = false
-  for _ in 0..16 {
+  for _ in 0..if calls.has(:change) { 32 } else { 16 } {
     at = rng.below(nodes.size)
     movable = if nodes[at].exits.is_empty() { 0 } else { model.moving[at] }
-    match draw(edit rng, [Call.release, :release, :release, :step, :send, :launch, :run]) {
+    match draw(edit rng, calls) {
       :release => {
         count = rng.below(8)
         router.release(at, count)
@@ -66,6 +86,10 @@ fn expect_same_history(edit rng: Rng, shape: Shape, paces: [Pace]) {
         router.run(pace)
         if pace == :singly { model.run_singly() } else { model.run_in_batches() }
         if pace == :in_one_leap { may_have_leapt = true }
+      }
+      :change => {
+        changes = draw_changes(edit rng, model.nodes)
+        expect refusal(edit router, changes) == model.change(changes)
       }
     }
 
@@ -86,6 +110,15 @@ test "any series of calls gives the model's counts and fill order" (seed: u64) {
   for shape in Shape.all {
     for _ in 0..4 { expect_same_history(edit rng, shape, [:singly, :in_batches]) }
     expect_same_history(edit rng, shape, Pace.all)
+  }
+}
+
+test "so does any series of calls and changes" (seed: u64) {
+  var rng = random.new(seed)
+  for shape in Shape.all {
+    for paces in [[Pace.singly, :in_batches], [:in_batches, :in_one_leap]] {
+      expect_same_history(edit rng, shape, paces, moves + [:change, :change, :run])
+    }
   }
 }
 

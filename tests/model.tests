@@ -1,6 +1,6 @@
 // A slow and plain router, written from SPEC.md and NOTES.md, and small networks to try it on.
 
-import rotors { Network, Node, Outcome, Role, Router, Trapped }
+import rotors { Change, ChangeError, Network, Node, Outcome, Refusal, Role, Router, Trapped }
 
 pub data Model {
   nodes: List<Node>,
@@ -82,6 +82,40 @@ pub fn Model.send(edit self, from: Int, count: Int) -> List<Int> {
   targets = turns.sorted_by(((exit, _)) => exit).map(((_, to)) => to)
   for to in targets { _ = @arrive(to) }
   targets
+}
+
+// Makes each change in turn. If one is wrong, it says which, and makes none.
+pub fn Model.change(edit self, changes: [Change]) -> ChangeError? {
+  var next = copy self
+  for index, change in changes {
+    next.make(change) catch reason { return ChangeError { index, reason } }
+  }
+
+  self = next
+  none
+}
+
+fn Model.make(edit self, change: Change) fails Refusal {
+  match change {
+    :set_role(at, role) => @set_role(at, role)
+  }
+}
+
+fn Model.set_role(edit self, at: Int, role: Role) fails Refusal {
+  if @nodes.get(at) is none { fail :no_such_node(at) }
+  if role is :settle(room) and room < 0 { fail :negative_room(at) }
+  if @nodes[at].role == :absorb and role != :absorb { fail :is_sink(at) }
+
+  tokens = @resting[at] + @moving[at]
+  @nodes[at].role = role
+  @resting[at] = 0
+  while @resting[at] < tokens and @has_room(at) { @resting[at] += 1 }
+  @moving[at] = tokens - @resting[at]
+  if @resting[at] > 0 and not @has_room(at) {
+    @fill_order.push_unique(at)
+  } else {
+    @fill_order.retain(full => full != at)
+  }
 }
 
 // Moves one token until it rests, or comes to a node where it has to wait.
@@ -177,7 +211,7 @@ fn Model.expect_same_at(self, router: Router, at: Int) {
   sent = List.filled_by(@nodes.size, to => @traffic.get((at, to)) else 0)
   expect router.arrivals(at) == @arrivals[at] and router.departures(at) == sent.sum()
   expect router.resting_at(at) == @resting[at] and router.moving_at(at) == @moving[at]
-  expect router.rotor(at) == @nodes[at].rotor
+  expect router.rotor(at) == @nodes[at].rotor and router.network().role(at) == @nodes[at].role
   expect List.filled_by(@nodes.size, to => router.traffic(at, to)) == sent
   for exit in 0..@nodes[at].exits.size {
     expect router.exit_traffic(at, exit) == (@exit_traffic.get((at, exit)) else 0)
