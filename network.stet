@@ -1,4 +1,4 @@
-// The fixed part of a simulation: the nodes, their exits, and where tokens may rest.
+// The ground of a simulation: the nodes, their exits, and where tokens may rest.
 
 // The most nodes, and the most exits in all, that the graph library can search.
 internal const max_size = 1 << 30
@@ -93,6 +93,8 @@ fn check(node: Node, number: Int, node_count: Int) fails NetworkError {
 }
 
 pub fn Network.node_count(self) -> Size { @junctions.size }
+
+internal fn Network.exit_count(self) -> Size { @targets.size }
 
 pub fn Network.has(self, node: Int) -> Bool { 0 <= node < @junctions.size }
 

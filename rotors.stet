@@ -123,7 +123,10 @@ pub fn Router.release(edit self, source: Int, count: Int = 1) fails MoveError {
 pub fn Router.step(edit self, from: Int) -> Int fails MoveError {
   claim succeeds == (old @ledger).can_send(from, 1)
   claim if fails { identical(self, old self) } else { @ledger.has_sent(old @ledger, from, 1) }
-  claim if succeeds { result == @network().exits(from)[(old self).rotor(from)] }
+  claim if succeeds {
+    result == @ledger.network.exits(from)[(old @ledger).rotors[from]]
+  }
+
   claim never panics
 
   @check_send(from, 1)
@@ -151,7 +154,7 @@ pub fn Router.launch(edit self, source: Int) -> Outcome fails MoveError {
 
   // The only moves are those of one walk from the source.
   claim if succeeds {
-    walk.leads(@network(), (old @ledger).recent(), source, @ledger.recent(), result.node())
+    walk.leads(@ledger.network, (old @ledger).recent(), source, @ledger.recent(), result.node())
   }
 
   // It's refused as a release would be, or else fails only at the limit.
@@ -172,7 +175,7 @@ pub fn Router.launch(edit self, source: Int) -> Outcome fails MoveError {
     // The new token is at `at`, and every other token is where it was.
     invariant @network().has(at) and @ledger.census.has_gained((old @ledger).census, at, 1)
     invariant steps >= 0
-      and walk.after(@network(), (old @ledger).recent(), source, steps)
+      and walk.after(@ledger.network, (old @ledger).recent(), source, steps)
         == walk.Walker { at, departures: @ledger.recent() }
 
     proof @ledger.census.gains_one((old @ledger).census, at)
@@ -268,12 +271,19 @@ fn Router.check_send(self, from: Int, count: Int) fails MoveError {
   if not @network().has(from) { fail :no_such_node(from) }
   if count < 0 { fail :negative_count(count) }
   if count > @moving_at(from) { fail :too_few_tokens(from) }
-  if count > 0 and @network().exits(from).is_empty() { fail :no_exits(from) }
+  if count > 0 and @ledger.network.exits(from).is_empty() { fail :no_exits(from) }
   if count > max_count - @departures(from) { fail :count_too_large }
 }
 
-// The network as it now stands.
+// The network with its present roles and exits. Closed exits are in it too, in their positions.
 pub fn Router.network(self) -> read Network { @wiring.network(@ledger) }
+
+// Whether the exit at one position among a node's exits is open. It panics if there's no such exit.
+pub fn Router.is_open(self, from: Int, exit: Int) -> Bool {
+  require @network().has(from), 0 <= exit < @network().exits(from).size
+
+  @wiring.is_open(from, exit)
+}
 
 pub fn Router.released(self) -> Int {
   claim result == @settled() + @absorbed() + @moving()
@@ -321,7 +331,7 @@ pub fn Router.trapped(self) -> List<Trapped> {
 
   if @moving() == 0 { return [] }
 
-  can_rest = reach.can_reach_rest(@network(), @ledger.census.places)
+  can_rest = reach.can_reach_rest(@ledger.network, @ledger.census.places)
   var found = List<Trapped>()
   for node, place in @ledger.census.places {
     if place.moving > 0 and not can_rest[node] { found.push(Trapped { node, count: place.moving }) }
@@ -330,9 +340,9 @@ pub fn Router.trapped(self) -> List<Trapped> {
   found
 }
 
-// Whether some path of exits leads from a node to a sink, or to a place with room.
+// Whether some path of open exits leads from a node to a sink, or to a place with room.
 pub spec fn Router.can_rest_from(self, node: Int) -> Bool {
-  reach.can_rest(@network(), @ledger.census.places, node)
+  reach.can_rest(@ledger.network, @ledger.census.places, node)
 }
 
 pub spec fn Router.is_trapped_at(self, node: Int) -> Bool {
@@ -385,37 +395,37 @@ pub fn Router.departures(self, node: Int) -> Int {
 // looks at all of the node's exits, so use `exit_traffic` to read every link of a hub.
 pub fn Router.traffic(self, from: Int, to: Int) -> Int {
   require @network().has(from), @network().has(to)
-  claim result == ledger.traffic(@network(), from, @departures(from), to)
+  claim if not @wiring.switches.has(from) {
+    result == ledger.traffic(@network(), from, @departures(from), to)
+  }
 
-  rotor.share(@network().exits(from), @network().first_rotor(from), @departures(from), to)
+  @wiring.traffic(@ledger, from, to)
 }
 
 // How many tokens have left a node by the exit at one position among its exits. It panics if
 // there's no such exit.
 pub fn Router.exit_traffic(self, from: Int, exit: Int) -> Int {
   require @network().has(from), 0 <= exit < @network().exits(from).size
-  claim result == rotor.taken(
-    @network().exits(from).size,
-    @network().first_rotor(from),
-    @departures(from),
-    exit,
-  )
 
-  degree = @network().exits(from).size
-  rotor.exit_share(degree, @network().first_rotor(from), @departures(from), exit)
+  spec degree = @network().exits(from).size
+  claim if not @wiring.switches.has(from) {
+    result == rotor.taken(degree, @network().first_rotor(from), @departures(from), exit)
+  }
+
+  @wiring.exit_traffic(@ledger, from, exit)
 }
 
-// The position, among a node's exits, of the one that the next token will take. It's 0 if the node
-// has no exits.
+// The position, among a node's exits, at which its rotor points. The next token takes the first
+// open exit from there on, going round. It's 0 if the node has no exits.
 pub fn Router.rotor(self, node: Int) -> Int {
   require @network().has(node)
 
   spec degree = @network().exits(node).size
-  claim if degree > 0 {
+  claim if degree > 0 and not @wiring.switches.has(node) {
     result == (@network().first_rotor(node) + @departures(node)) % degree
   }
 
-  @ledger.rotors[node]
+  @wiring.rotor(@ledger, node)
 }
 
 // The places that are full of settled tokens, in the order in which they filled.

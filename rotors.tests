@@ -274,7 +274,7 @@ test "a run can reach the limit, and one that would pass it keeps the moves that
 test "reading a node or an exit that doesn't exist panics, and a launch from there is refused" {
   sim.allow_panics(1)
   var router = fork()
-  (node, reading) = (each(-1, 3), each(0..9))
+  (node, reading) = (each(-1, 3), each(0..11))
   expect router.launch(node) fails :no_such_node(node)
   expect tasks.isolated(() => match reading {
     0 => router.arrivals(node)
@@ -285,6 +285,8 @@ test "reading a node or an exit that doesn't exist panics, and a launch from the
     5 => router.traffic(node, 0)
     6 => router.traffic(0, node)
     7 => router.exit_traffic(node, 0)
-    else => router.exit_traffic(0, node)
+    8 => router.exit_traffic(0, node)
+    9 => Int(router.is_open(node, 0))
+    else => Int(router.is_open(0, node))
   }) fails tasks.StopReport { .. }
 }

@@ -67,21 +67,23 @@ internal fn Switch.new(
   Switch { exits, rotor, departures, carried, open, ranks }
 }
 
-// Where the open exits lead. They and `first_turn` make an ordinary node that moves tokens alike.
+// Where the open exits lead. They and `turn_at` make an ordinary node that moves tokens alike.
 internal fn Switch.open_targets(self) -> List<Int> { @open.map(exit => Int(@exits.targets[exit])) }
 
 // Which of the open exits is taken first.
-internal fn Switch.first_turn(self) -> Int {
+fn Switch.first_turn(self) -> Int {
   if @ranks[@rotor] < @open.size { @ranks[@rotor] } else { 0 }
 }
 
-// Where the rotor points once the node has had this many departures in all.
-internal fn Switch.rotor_at(self, departures: Int) -> Int {
-  count = departures - @departures
-  if count == 0 { return @rotor }
+// Which of them is next once the node has had this many departures in all, or 0 if none is open.
+internal fn Switch.turn_at(self, departures: Int) -> Int {
+  if @open.is_empty() { 0 } else { (@first_turn() + departures - @departures) % @open.size }
+}
 
-  last = @open[(@first_turn() + count - 1) % @open.size]
-  rotor.next(@exits.targets.size, last)
+// Where the rotor points by then.
+internal fn Switch.rotor_at(self, departures: Int) -> Int {
+  if departures == @departures { return @rotor }
+  rotor.next(@exits.targets.size, @open[@turn_at(departures - 1)])
 }
 
 // The traffic on one exit by then.
@@ -90,4 +92,14 @@ internal fn Switch.traffic_at(self, departures: Int, exit: Int) -> Int {
 
   count = departures - @departures
   @carried[exit] + rotor.exit_share(@open.size, @first_turn(), count, @ranks[exit])
+}
+
+// The traffic on all of the exits that lead to one node.
+internal fn Switch.traffic_to(self, departures: Int, to: Int) -> Int {
+  var total = 0
+  for exit, target in @exits.targets {
+    if target == to { total += @traffic_at(departures, exit) }
+  }
+
+  total
 }

@@ -25,8 +25,7 @@ test "each token takes the first open exit at or after the rotor, whichever exit
     if not flags(exits).has(true) { return }
 
     while not exits.is_open(at) { at = (at + 1) % 4 }
-    targets = switch.open_targets()
-    expect targets[(switch.first_turn() + departures - 10) % targets.size] == at
+    expect switch.open_targets()[switch.turn_at(departures)] == at
     traffic[at] += 1
     at = (at + 1) % 4
   }

@@ -41,13 +41,26 @@ fn draw_nodes(edit rng: Rng, shape: Shape) -> List<Node> {
   nodes
 }
 
-// A few of the changes are wrong.
-fn draw_changes(edit rng: Rng, nodes: [Node]) -> List<Change> {
+// A few of the changes are wrong. Links stay two-way if they were, so that leaps are still taken.
+fn draw_changes(edit rng: Rng, nodes: [Node], shape: Shape) -> List<Change> {
   var changes = List<Change>()
   for _ in 0..rng.below(5) {
-    from = rng.below(nodes.size)
+    (from, anywhere) = (rng.below(nodes.size), rng.below(nodes.size))
+    to = if nodes[from].exits.is_empty() { anywhere } else { draw(edit rng, nodes[from].exits) }
+    odd = draw(edit rng, [-1, anywhere, nodes.size])
+    ways = if shape == :two_way { 2 } else { 1 }
     match rng.below(24) {
-      0 => changes.push(:set_role(draw(edit rng, [-1, from, nodes.size]), :settle(-1)))
+      0 => changes.push(draw(edit rng, [
+        Change.set_role(odd, :settle(-1)),
+        :close(from, odd),
+        :reopen(odd, to),
+        :add_exit(from, odd),
+        :add_exit(odd, to),
+      ]))
+      1..=7 => changes.extend([Change.close(from, to), :close(to, from)][..ways])
+      8..=12 => changes.extend([Change.reopen(from, to), :reopen(to, from)][..ways])
+      13..=17 =>
+        changes.extend([Change.add_exit(from, anywhere), :add_exit(anywhere, from)][..ways])
       else => changes.push(:set_role(from, draw_role(edit rng)))
     }
   }
@@ -67,7 +80,7 @@ fn expect_same_history(edit rng: Rng, shape: Shape, paces: [Pace], calls: [Call]
   var router = Router.new(Network.new(nodes)), model = Model.new(nodes), may_have_leapt = false
   for _ in 0..if calls.has(:change) { 32 } else { 16 } {
     at = rng.below(nodes.size)
-    movable = if nodes[at].exits.is_empty() { 0 } else { model.moving[at] }
+    movable = if model.open_exits(at).is_empty() { 0 } else { model.moving[at] }
     match draw(edit rng, calls) {
       :release => {
         count = rng.below(8)
@@ -88,7 +101,7 @@ fn expect_same_history(edit rng: Rng, shape: Shape, paces: [Pace], calls: [Call]
         if pace == :in_one_leap { may_have_leapt = true }
       }
       :change => {
-        changes = draw_changes(edit rng, model.nodes)
+        changes = draw_changes(edit rng, model.nodes, shape)
         expect refusal(edit router, changes) == model.change(changes)
       }
     }

@@ -10,6 +10,9 @@ pub data Model {
   traffic: Map<(Int, Int), Int> = Map(),
   exit_traffic: Map<(Int, Int), Int> = Map(),
   fill_order: List<Int> = [],
+
+  // Each closed exit's node and position.
+  closed: List<(Int, Int)> = [],
 }
 
 pub fn Model.new(nodes: [Node]) -> Model {
@@ -77,7 +80,7 @@ fn Model.surplus(self, at: Int) -> Int {
 
 // Delivers a batch an exit at a time, and returns where each of its tokens went.
 pub fn Model.send(edit self, from: Int, count: Int) -> List<Int> {
-  degree = @nodes[from].exits.size
+  degree = @open_exits(from).size
   turns = List.filled_by(count, turn => (turn % degree, @leave(from)))
   targets = turns.sorted_by(((exit, _)) => exit).map(((_, to)) => to)
   for to in targets { _ = @arrive(to) }
@@ -97,12 +100,41 @@ pub fn Model.change(edit self, changes: [Change]) -> ChangeError? {
 
 fn Model.make(edit self, change: Change) fails Refusal {
   match change {
+    :close(from, to) => for exit in @link(from, to) { @closed.push_unique((from, exit)) }
+    :reopen(from, to) => for exit in @link(from, to) {
+      @closed.retain(shut => shut != (from, exit))
+    }
+    :add_exit(from, to) => {
+      @check([from, to])
+      @nodes[from].exits.push(to)
+    }
     :set_role(at, role) => @set_role(at, role)
   }
 }
 
+fn Model.check(self, nodes: [Int]) fails Refusal {
+  for at in nodes {
+    if @nodes.get(at) is none { fail :no_such_node(at) }
+  }
+}
+
+// The positions of the exits that lead from one node to another.
+fn Model.link(self, from: Int, to: Int) -> List<Int> fails Refusal {
+  @check([from, to])
+  if not @nodes[from].exits.has(to) { fail :no_such_link(from, to) }
+  @positions(from).filter(exit => @nodes[from].exits[exit] == to)
+}
+
+fn Model.positions(self, at: Int) -> List<Int> {
+  List.filled_by(@nodes[at].exits.size, exit => exit)
+}
+
+pub fn Model.open_exits(self, at: Int) -> List<Int> {
+  @positions(at).filter(exit => not @closed.has((at, exit))).map(exit => @nodes[at].exits[exit])
+}
+
 fn Model.set_role(edit self, at: Int, role: Role) fails Refusal {
-  if @nodes.get(at) is none { fail :no_such_node(at) }
+  @check([at])
   if role is :settle(room) and room < 0 { fail :negative_room(at) }
   if @nodes[at].role == :absorb and role != :absorb { fail :is_sink(at) }
 
@@ -127,6 +159,7 @@ fn Model.walk(edit self, start: Int, must_wait: fn(Int) -> Bool) {
 // Takes a token off a node, and returns where it's going.
 fn Model.leave(edit self, from: Int) -> Int {
   edit node = @nodes[from]
+  while @closed.has((from, node.rotor)) { node.rotor = (node.rotor + 1) % node.exits.size }
   to = node.exits[node.rotor]
   @exit_traffic.increment((from, node.rotor))
   node.rotor = (node.rotor + 1) % node.exits.size
@@ -156,11 +189,11 @@ fn Model.has_room(self, at: Int) -> Bool {
   }
 }
 
-// A node, and all that its exits lead to in any number of steps.
+// A node, and all that its open exits lead to in any number of steps.
 fn Model.reach(self, from: Int) -> List<Int> {
   var found: List<Int> = [from], done = 0
   while done < found.size {
-    for to in @nodes[found[done]].exits { found.push_unique(to) }
+    for to in @open_exits(found[done]) { found.push_unique(to) }
     done += 1
   }
 
@@ -213,7 +246,9 @@ fn Model.expect_same_at(self, router: Router, at: Int) {
   expect router.resting_at(at) == @resting[at] and router.moving_at(at) == @moving[at]
   expect router.rotor(at) == @nodes[at].rotor and router.network().role(at) == @nodes[at].role
   expect List.filled_by(@nodes.size, to => router.traffic(at, to)) == sent
+  expect router.network().exits(at).map(to => Int(to)) == @nodes[at].exits
   for exit in 0..@nodes[at].exits.size {
+    expect router.is_open(at, exit) == not @closed.has((at, exit))
     expect router.exit_traffic(at, exit) == (@exit_traffic.get((at, exit)) else 0)
   }
 }
