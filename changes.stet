@@ -49,9 +49,9 @@ ChangeError is Shown {
 // Returns what takes the place of a ledger and its wiring, once these changes have been made.
 internal fn carry_out(changes: [Change], ledger: Ledger, wiring: Wiring) -> (Ledger, Wiring)
     fails ChangeError {
-  var draft = Draft.new(ledger, max_size - wiring.network(ledger).exit_count())
+  var draft = Draft.new(ledger, max_size - wiring.network.exit_count())
   for index, change in changes {
-    draft.make(change, ledger, wiring) catch reason { fail ChangeError { index, reason } }
+    draft.make(change, wiring) catch reason { fail ChangeError { index, reason } }
   }
 
   draft.finish(ledger, wiring)
@@ -79,19 +79,19 @@ fn Draft.new(ledger: Ledger, spare_exits: Int) -> Draft {
   }
 }
 
-fn Draft.make(edit self, change: Change, ledger: Ledger, wiring: Wiring) fails Refusal {
+fn Draft.make(edit self, change: Change, wiring: Wiring) fails Refusal {
   match change {
     :close(from, to) | :reopen(from, to) => {
       @check_node(from)
       @check_node(to)
-      edit exits = @exits.get_or_insert_by(from, () => wiring.exits(ledger, from))
+      edit exits = @exits.get_or_insert_by(from, () => wiring.exits(from))
       if not exits.set_link(to, is_open: change is :reopen(_, _)) { fail :no_such_link(from, to) }
     }
     :add_exit(from, to) => {
       @check_node(from)
       @check_node(to)
       if @spare_exits <= 0 { fail :too_many_exits }
-      @exits.get_or_insert_by(from, () => wiring.exits(ledger, from)).add(u32(to))
+      @exits.get_or_insert_by(from, () => wiring.exits(from)).add(u32(to))
       @spare_exits -= 1
     }
     :set_role(node, role) => @set_role(node, role)
@@ -118,7 +118,7 @@ fn Draft.finish(take self, ledger: Ledger, wiring: Wiring) -> (Ledger, Wiring) {
   var switches = copy wiring.switches
   for node, exits in @exits { switches[node] = wiring.switch_to(ledger, node, exits) }
 
-  before = wiring.network(ledger)
+  before = wiring.network
   whole = rebuilt(@roles.size, node => {
     exits = if switches.get(node) is some(switch) {
       switch.exits.targets[..]
@@ -140,7 +140,7 @@ fn Draft.finish(take self, ledger: Ledger, wiring: Wiring) -> (Ledger, Wiring) {
   })
 
   census = Census.of(@places, @filled)
-  (Ledger.resume(open, census, ledger.departures), Wiring { changed: whole, switches })
+  (Ledger.resume(open, census, ledger.departures), Wiring { network: Frozen.of(whole), switches })
 }
 
 fn rebuilt(node_count: Size, node_at: fn(Int) -> Node) -> Network {

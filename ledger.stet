@@ -18,7 +18,7 @@ internal const max_count = 1_000_000_000_000_000_000
 internal const endless = 2 * max_count
 
 internal type Ledger {
-  pub readonly network: Network,
+  pub readonly network: Frozen<Network>,
   pub readonly census: Census,
   pub readonly released: Int,
   pub readonly released_at: List<Int>,
@@ -106,7 +106,15 @@ internal fn Ledger.resume(
   released = census.settled + census.absorbed + census.moving
   released_at = census.places.map(place => place.resting + place.moving)
   rotors = List.filled_by(size, node => u32(network.first_rotor(node)))
-  Ledger { network, census, released, released_at, departures, rotors, earlier: departures }
+  Ledger {
+    network: Frozen.of(network),
+    census,
+    released,
+    released_at,
+    departures,
+    rotors,
+    earlier: departures,
+  }
 }
 
 internal fn Ledger.release(edit self, node: Int, count: Int) {

@@ -78,7 +78,7 @@ OrderSkipped is Shown {
 // A network with tokens on it. The methods that read it panic if a node isn't in the network.
 pub type Router {
   internal readonly ledger: Ledger,
-  internal readonly wiring: Wiring = Wiring {},
+  internal readonly wiring: Wiring,
   pockets: Pockets,
   knows_fill_order: Bool = true,
 }
@@ -98,7 +98,8 @@ pub fn Router.new(take network: Network) -> Router {
   claim result.knows_fill_order
 
   pockets = Pockets.new(network)
-  Router { ledger: Ledger.new(network), pockets }
+  empty = Ledger.new(network)
+  Router { wiring: Wiring { network: empty.network }, ledger: empty, pockets }
 }
 
 // Puts new tokens on a source, which can be any node. Those that can rest there do so at once, and
@@ -180,7 +181,7 @@ pub fn Router.launch(edit self, source: Int) -> Outcome fails MoveError {
 
     proof @ledger.census.gains_one((old @ledger).census, at)
     if @pockets.is_full_at(at, @ledger.network, @ledger.census.places) { return :trapped(at) }
-    if @departures(at) == max_count { fail :count_too_large }
+    if @ledger.departures[at] == max_count { fail :count_too_large }
     at = @ledger.step(at)
     spec steps += 1
   }
@@ -276,7 +277,7 @@ fn Router.check_send(self, from: Int, count: Int) fails MoveError {
 }
 
 // The network with its present roles and exits. Closed exits are in it too, in their positions.
-pub fn Router.network(self) -> read Network { @wiring.network(@ledger) }
+pub fn Router.network(self) -> read Network { @wiring.network }
 
 // Whether the exit at one position among a node's exits is open. It panics if there's no such exit.
 pub fn Router.is_open(self, from: Int, exit: Int) -> Bool {

@@ -7,21 +7,17 @@ import ./rotor
 import ./switch { Exits, Switch }
 
 internal data Wiring {
-  // It's none until the first change, since it would be the same as the ledger's.
-  changed: Network? = none,
+  // Until the first change, it's shared with the ledger.
+  network: Frozen<Network>,
 
   // The nodes whose exits have ever been changed. The others have used all of theirs in turn, ever
   // since their first rotor.
   switches: Map<Int, Switch> = Map(),
 }
 
-internal fn Wiring.network(self, ledger: Ledger) -> read Network {
-  if @changed is some(network) { network } else { ledger.network }
-}
-
-internal fn Wiring.exits(self, ledger: Ledger, node: Int) -> Exits {
+internal fn Wiring.exits(self, node: Int) -> Exits {
   if @switches.get(node) is some(switch) { return switch.exits }
-  Exits.new(@network(ledger).exits(node))
+  Exits.new(@network.exits(node))
 }
 
 internal fn Wiring.is_open(self, node: Int, exit: Int) -> Bool {
@@ -38,21 +34,19 @@ internal fn Wiring.exit_traffic(self, ledger: Ledger, from: Int, exit: Int) -> I
   departures = ledger.departures[from]
   if @switches.get(from) is some(switch) { return switch.traffic_at(departures, exit) }
 
-  network = @network(ledger)
-  rotor.exit_share(network.exits(from).size, network.first_rotor(from), departures, exit)
+  rotor.exit_share(@network.exits(from).size, @network.first_rotor(from), departures, exit)
 }
 
 internal fn Wiring.traffic(self, ledger: Ledger, from: Int, to: Int) -> Int {
   departures = ledger.departures[from]
   if @switches.get(from) is some(switch) { return switch.traffic_to(departures, to) }
 
-  network = @network(ledger)
-  rotor.share(network.exits(from), network.first_rotor(from), departures, to)
+  rotor.share(@network.exits(from), @network.first_rotor(from), departures, to)
 }
 
 // Returns a switch that has these exits, and the rotor and the traffic that the node has now.
 internal fn Wiring.switch_to(self, ledger: Ledger, node: Int, take exits: Exits) -> Switch {
-  degree = @network(ledger).exits(node).size
+  degree = @network.exits(node).size
   carried = List.filled_by(exits.targets.size, exit => {
     if exit < degree { @exit_traffic(ledger, node, exit) } else { 0 }
   })
