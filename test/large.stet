@@ -1,8 +1,8 @@
 // Runs networks of real size, which the tests are too small to show. It would panic on a wrong
-// answer, and wouldn't finish if a search, a run or reading its results took quadratic time.
+// answer, and wouldn't finish if a search, a run, a change or reading results took quadratic time.
 
 import ../lattice { Cell, Lattice }
-import ../rotors { Network, Node, Pace, Router, Trapped }
+import ../rotors { Change, Network, Node, Pace, Router, Trapped }
 
 const long = 1_000_000
 
@@ -12,6 +12,9 @@ fn main() {
   for pace in Pace.all { follow_chain(pace) }
   fill_ring()
   for pace in Pace.all { spread_from_hub(pace) }
+  change_grid()
+  grow_round_wall()
+  change_hub()
 }
 
 fn ensure(holds: Bool, rule: Str) {
@@ -19,7 +22,7 @@ fn ensure(holds: Bool, rule: Str) {
 }
 
 // Reads the counts of every node and every link, and sees that they add up.
-fn read_results(router: Router) {
+fn read_results(router: Router, is_rewired: Bool = false) {
   start = Clock.monotonic()
   network = router.network()
   var unexplained = List.filled_by(network.node_count(), node => router.arrivals(node))
@@ -34,7 +37,10 @@ fn read_results(router: Router) {
 
     ensure(sent == router.departures(from), "a node's links carry its departures")
     turns = network.first_rotor(from) + sent
-    ensure(router.rotor(from) == turns % max(network.exits(from).size, 1), "its rotor has turned")
+    ensure(
+      is_rewired or router.rotor(from) == turns % max(network.exits(from).size, 1),
+      "its rotor has turned",
+    )
     stayed = router.resting_at(from) + router.moving_at(from)
     ensure(router.arrivals(from) == sent + stayed, "its other arrivals are still there")
   }
@@ -119,4 +125,77 @@ fn spread_from_hub(pace: Pace) {
   }
 
   read_results(router)
+}
+
+// Every cell is full, so each new role takes a place out of a fill order of a million.
+fn change_grid() {
+  grid = Lattice.new(1000, 1000)
+  start = Clock.monotonic()
+  var router = Router.new(grid.network(_ => Cell {}))
+  building = Clock.monotonic() - start
+  for node in 0..long { router.release(node) }
+
+  var changes = List<Change>()
+  for node in 0..long by 400 {
+    changes.extend([:close(node, node + 1), :add_exit(node, node + 2), :reopen(node + 1, node)])
+    changes.push(:set_role(node + 2, :settle(2)))
+  }
+
+  before = Clock.monotonic()
+  router.change(changes)
+  changing = Clock.monotonic() - before
+  ensure(changing < building * 5 + 1s, "10,000 changes take about as long as building")
+  ensure(router.fill_order().size == long - 2500, "places that are given room leave the order")
+
+  for node in 0..long by 400 { router.release(node + 2) }
+  router.release(400, 1000)
+  router.run()
+  ensure(router.fill_order()[long - 2500] == 2, "they join its end when they fill again")
+  ensure(router.traffic(400, 401) == 0 and router.traffic(400, 402) > 0, "the new exits are used")
+  read_results(router, is_rewired: true)
+}
+
+fn grow_round_wall() {
+  grid = Lattice.new(421, 421)
+  var router = Router.new(grid.network(_ => Cell {}))
+  router.release(grid.center(), 10_000)
+  router.run()
+
+  var wall = List<Change>()
+  for y in 110..=310 {
+    (left, right) = (grid.node(230, y), grid.node(231, y))
+    wall.extend([:close(left, right), :close(right, left)])
+  }
+
+  crossed = router.traffic(grid.node(230, 210), grid.node(231, 210))
+  router.change(wall)
+  router.release(grid.center(), 90_000)
+  router.run(:in_one_leap)
+  ensure(router.moving() == 0, "a cluster grows round a wall")
+  ensure(router.traffic(grid.node(230, 210), grid.node(231, 210)) == crossed, "none crosses it")
+  read_results(router, is_rewired: true)
+  _ = router.fill_order() catch _ { return }
+  panic("no leap was taken")
+}
+
+// The hub leads to a million sinks, and the links to the even ones are closed.
+fn change_hub() {
+  var router = Router.new(Network.filled_by(long + 1, node => {
+    if node == long {
+      Node { exits: List.filled_by(long, to => to) }
+    } else {
+      Node { role: :absorb }
+    }
+  }))
+
+  router.release(long, long)
+  router.run()
+  router.change(List.filled_by(long / 2, half => Change.close(long, 2 * half)))
+  router.release(long, 1_000_000 * long)
+  router.run()
+  for node in 0..long {
+    ensure(router.resting_at(node) == 1 + node % 2 * 2_000_000, "a hub uses only its open exits")
+  }
+
+  read_results(router, is_rewired: true)
 }
