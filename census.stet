@@ -88,7 +88,17 @@ internal fn Census.of(take places: List<Place>, filled: [Int]) -> Census {
   claim result.places == old places
 
   var fill_order = List<Int>(), is_listed = List.filled(places.size, false)
-  for node in reverse filled {
+  for at, node in reverse filled {
+    invariant is_listed.size == places.size
+    invariant every each in fill_order { 0 <= each < places.size }
+    invariant every each, flag in is_listed {
+      fill_order.count_of(each) == Int(flag) and (not flag or places[each].has_filled())
+    }
+
+    invariant every done in at..filled.size {
+      is_listed[filled[done]] or not places[filled[done]].has_filled()
+    }
+
     if places[node].has_filled() and not is_listed[node] {
       is_listed[node] = true
       fill_order.push(node)
@@ -208,4 +218,14 @@ internal proof fn Census.gains_one(self, before: Census, node: Int) {
   }
 
   claim @moving == before.moving + Int(not rests)
+}
+
+internal proof fn Census.has_total_of(self, other: Census) {
+  require @places.size == other.places.size
+  require every node, place in @places { place.tokens() == other.places[node].tokens() }
+  claim @total() == other.total()
+
+  prove @places.map(place => place.tokens()) == other.places.map(place => place.tokens())
+  prove @total() == @places.map(place => place.tokens()).sum()
+  prove other.total() == other.places.map(place => place.tokens()).sum()
 }

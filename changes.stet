@@ -5,7 +5,7 @@
 
 import ./census { Census, Place }
 import ./ledger { Ledger }
-import ./network { Network, Node, Role, max_size }
+import ./network { Role, max_size }
 import ./switch { Exits }
 import ./wiring { Wiring }
 
@@ -49,12 +49,53 @@ ChangeError is Shown {
 // Returns what takes the place of a ledger and its wiring, once these changes have been made.
 internal fn carry_out(changes: [Change], ledger: Ledger, wiring: Wiring) -> (Ledger, Wiring)
     fails ChangeError {
+  proved require wiring.fits(ledger)
+  claim if succeeds {
+    result.1.fits(result.0) and keeps_counts(ledger, wiring, result.0, result.1)
+  }
+
   var draft = Draft.new(ledger, max_size - wiring.network.exit_count())
   for index, change in changes {
+    invariant draft.comes_from(ledger, wiring)
+
     draft.make(change, wiring) catch reason { fail ChangeError { index, reason } }
   }
 
   draft.finish(ledger, wiring)
+}
+
+// Whether every token is where it was, and no rotor or count has been altered.
+internal spec fn keeps_counts(
+  ledger: Ledger,
+  wiring: Wiring,
+  next_ledger: Ledger,
+  next_wiring: Wiring,
+) -> Bool {
+  next_ledger.released == ledger.released
+    and next_ledger.departures == ledger.departures
+    and next_ledger.earlier == ledger.departures
+    and every node, departures in ledger.departures {
+      next_ledger.census.places[node].tokens() == ledger.census.places[node].tokens()
+        and keeps_past(wiring, next_wiring, node, departures)
+    }
+}
+
+spec fn keeps_past(before: Wiring, after: Wiring, node: Int, departures: Int) -> Bool {
+  before.network.has(node)
+    and after.network.has(node)
+    and before.network.exits(node).is_prefix_of(after.network.exits(node))
+    and after.turned(node, departures) == before.turned(node, departures)
+    and (every exit in 0..after.network.exits(node).size {
+      after.taken(node, departures, exit)
+        == if exit < before.network.exits(node).size {
+          before.taken(node, departures, exit)
+        } else {
+          0
+        }
+    })
+    and every to in 0..before.network.node_count() {
+      after.sent(node, departures, to) == before.sent(node, departures, to)
+    }
 }
 
 type Draft {
@@ -69,6 +110,23 @@ type Draft {
   exits: Map<Int, Exits> = Map(),
   spare_exits: Int,
 }
+  claim @places.size == @roles.size
+  claim every node, place in @places { place.is_sound() and place.plays(@roles[node]) }
+  claim every node in @filled { 0 <= node < @places.size }
+  claim every node, place in @places { not place.has_filled() or @filled.has(node) }
+
+// Whether it has every token where a ledger has it, and has only added to a wiring's exits.
+spec fn Draft.comes_from(self, ledger: Ledger, wiring: Wiring) -> Bool {
+  @places.size == ledger.census.places.size
+    and (every node, place in @places { place.tokens() == ledger.census.places[node].tokens() })
+    and @extends(wiring)
+}
+
+spec fn Draft.extends(self, wiring: Wiring) -> Bool {
+  @roles.size == wiring.network.node_count() and every node, own in @exits {
+    wiring.network.has(node) and wiring.network.exits(node).is_prefix_of(own.targets)
+  }
+}
 
 fn Draft.new(ledger: Ledger, spare_exits: Int) -> Draft {
   Draft {
@@ -80,6 +138,10 @@ fn Draft.new(ledger: Ledger, spare_exits: Int) -> Draft {
 }
 
 fn Draft.make(edit self, change: Change, wiring: Wiring) fails Refusal {
+  proved require @extends(wiring)
+  claim @extends(wiring) and @places.size == old @places.size
+  claim every node, place in @places { place.tokens() == (old @places)[node].tokens() }
+
   match change {
     :close(from, to) | :reopen(from, to) => {
       @check_node(from)
@@ -115,36 +177,27 @@ fn Draft.set_role(edit self, node: Int, role: Role) fails Refusal {
 }
 
 fn Draft.finish(take self, ledger: Ledger, wiring: Wiring) -> (Ledger, Wiring) {
-  var switches = copy wiring.switches
-  for node, exits in @exits { switches[node] = wiring.switch_to(ledger, node, exits) }
+  proved require wiring.fits(ledger) and @comes_from(ledger, wiring)
+  claim result.1.fits(result.0) and keeps_counts(ledger, wiring, result.0, result.1)
 
-  before = wiring.network
-  whole = rebuilt(@roles.size, node => {
-    exits = if switches.get(node) is some(switch) {
-      switch.exits.targets[..]
-    } else {
-      before.exits(node)
+  changed = wiring.with_changes(ledger, @roles, @exits)
+  prove every node in 0..@roles.size { changed.agrees_at(ledger, node) } by {
+    wiring.carries_on(ledger, node)
+  }
+
+  prove every node, departures in ledger.departures {
+    keeps_past(wiring, changed, node, departures)
+  } by {
+    if @exits.has(node) and changed.switches.get(node) is some(switch) {
+      prove every to in 0..@roles.size {
+        switch.sent(departures, to) == wiring.sent(node, departures, to)
+      } by {
+        wiring.hands_over_links(node, departures, switch, to)
+      }
     }
-
-    Node { exits: numbers(exits), role: @roles[node], rotor: before.first_rotor(node) }
-  })
-
-  // The new ledger has just the open exits, and its rotors start where the old one's have got to.
-  open = rebuilt(@roles.size, node => {
-    role = @roles[node]
-    if switches.get(node) is some(switch) {
-      Node { exits: switch.open_targets(), role, rotor: switch.turn_at(ledger.departures[node]) }
-    } else {
-      Node { exits: numbers(before.exits(node)), role, rotor: ledger.rotors[node] }
-    }
-  })
+  }
 
   census = Census.of(@places, @filled)
-  (Ledger.resume(open, census, ledger.departures), Wiring { network: Frozen.of(whole), switches })
+  proof census.has_total_of(ledger.census)
+  (Ledger.resume(changed.open_network(ledger), census, ledger.departures), changed)
 }
-
-fn rebuilt(node_count: Size, node_at: fn(Int) -> Node) -> Network {
-  Network.filled_by(node_count, node_at) catch _ { panic("a change was made that isn't valid") }
-}
-
-fn numbers(exits: [u32]) -> List<Int> { exits.map(to => Int(to)) }

@@ -8,7 +8,7 @@ import ./same_end
 // Once every token is resting or trapped, it makes no difference how they were moved, or in what
 // order they were released, except at the nodes that only trapped tokens can visit.
 pub proof fn finished_routers_agree(a: Router, b: Router) {
-  require a.ledger.has_same_releases(b.ledger), a.has_finished(), b.has_finished()
+  require have_same_start(a, b), a.has_finished(), b.has_finished()
   claim agree(a, b)
 
   same_end.end_alike(a.ledger, b.ledger)
@@ -16,7 +16,7 @@ pub proof fn finished_routers_agree(a: Router, b: Router) {
 
 // With no token moving, that's everywhere.
 pub proof fn stopped_routers_agree(a: Router, b: Router) {
-  require a.ledger.has_same_releases(b.ledger), a.moving() == 0, b.moving() == 0
+  require have_same_start(a, b), a.moving() == 0, b.moving() == 0
   claim agree(a, b) and every node in 0..a.network().node_count() { have_same_moves(a, b, node) }
 
   finished_routers_agree(a, b)
@@ -33,6 +33,12 @@ pub fn paces_agree(start: Router, pace: Pace) -> ProofOnly<Bool> {
   proof_only(agree(singly, other))
 }
 
+// Whether two routers stood alike when they were built or last changed, and have had as many tokens
+// released at each node.
+pub spec fn have_same_start(a: Router, b: Router) -> Bool {
+  a.ledger.has_same_releases(b.ledger) and identical(a.wiring, b.wiring)
+}
+
 // Whether two routers have the same totals and resting tokens, and have made the same moves. If
 // tokens are trapped, that leaves out the moves at nodes from which none can rest.
 pub spec fn agree(a: Router, b: Router) -> Bool {
@@ -47,14 +53,22 @@ pub spec fn agree(a: Router, b: Router) -> Bool {
     }
 }
 
+// `rotor`, `traffic` and `exit_traffic` each claim to return what `turned`, `sent` and `taken`
+// give.
 pub spec fn have_same_moves(a: Router, b: Router, node: Int) -> Bool {
+  gone = a.departures(node)
   a.arrivals(node) == b.arrivals(node)
-    and a.departures(node) == b.departures(node)
-    and a.rotor(node) == b.rotor(node)
-    and every to in 0..a.network().node_count() { a.traffic(node, to) == b.traffic(node, to) }
+    and gone == b.departures(node)
+    and a.wiring.turned(node, gone) == b.wiring.turned(node, gone)
+    and (every to in 0..a.network().node_count() {
+      a.wiring.sent(node, gone, to) == b.wiring.sent(node, gone, to)
+    })
+    and every exit in 0..a.network().exits(node).size {
+      a.wiring.taken(node, gone, exit) == b.wiring.taken(node, gone, exit)
+    }
 }
 
-// A token that's reported as trapped never comes to rest. Whatever calls are made later, no fewer
+// A token that's reported as trapped never comes to rest. Until the network is changed, no fewer
 // tokens are moving at the nodes from which none could rest.
 pub proof fn trapped_tokens_stay(now: Router, later: Router) {
   require later.ledger.follows(now.ledger)
@@ -66,8 +80,8 @@ pub proof fn trapped_tokens_stay(now: Router, later: Router) {
     later.moving_at(node) - now.moving_at(node)
   }) >= 0
 
-  spec group = reach.hopeless(now.network(), now.ledger.census.places)
-  reach.hopeless_is_trap(now.network(), now.ledger.census.places)
+  spec group = reach.hopeless(now.ledger.network, now.ledger.census.places)
+  reach.hopeless_is_trap(now.ledger.network, now.ledger.census.places)
   closed_groups.keeps_its_tokens(group, now.ledger, later.ledger)
   sum_same(
     nodes,

@@ -161,3 +161,11 @@ proof fn once_a_lap(degree: Int, rotor: Int, count: Int, exit: Int) {
 
   if count > 0 { once_a_lap(degree, rotor, count - 1, exit) }
 }
+
+internal proof fn sends_only_by_exits(exits: [u32], rotor: Int, count: Int, to: Int) {
+  require every target in exits { target != to }
+  decreases count
+  claim sent(exits, rotor, count, to) == 0
+
+  if count > 0 { sends_only_by_exits(exits, rotor, count - 1, to) }
+}

@@ -6,8 +6,8 @@ import ./changes
 import ./ledger { Ledger }
 import ./moves
 import ./network
+import ./open_turns
 import ./reach
-import ./rotor
 import ./traps { Pockets }
 import ./walk
 import ./wiring { Wiring }
@@ -82,7 +82,7 @@ pub type Router {
   pockets: Pockets,
   knows_fill_order: Bool = true,
 }
-  claim @pockets.fit(@ledger.network, @ledger.census.places)
+  claim @pockets.fit(@ledger.network, @ledger.census.places) and @wiring.fits(@ledger)
 
   // Until the network is changed, no token that has come to rest moves again, and a place that
   // fills later is listed later.
@@ -95,11 +95,12 @@ pub type Router {
 
 pub fn Router.new(take network: Network) -> Router {
   claim result.network() == old network and result.released() == 0
-  claim result.knows_fill_order
+  claim result.knows_fill_order and result.wiring.switches.is_empty()
+  claim every count in result.ledger.earlier { count == 0 }
 
   pockets = Pockets.new(network)
   empty = Ledger.new(network)
-  Router { wiring: Wiring { network: empty.network }, ledger: empty, pockets }
+  Router { wiring: Wiring.new(empty), ledger: empty, pockets }
 }
 
 // Puts new tokens on a source, which can be any node. Those that can rest there do so at once, and
@@ -124,13 +125,22 @@ pub fn Router.release(edit self, source: Int, count: Int = 1) fails MoveError {
 pub fn Router.step(edit self, from: Int) -> Int fails MoveError {
   claim succeeds == (old @ledger).can_send(from, 1)
   claim if fails { identical(self, old self) } else { @ledger.has_sent(old @ledger, from, 1) }
-  claim if succeeds {
-    result == @ledger.network.exits(from)[(old @ledger).rotors[from]]
-  }
-
   claim never panics
 
+  // It takes the first open exit at or after the rotor, which then points just past that exit.
+  claim if succeeds {
+    exits = @network().exits(from)
+    exit = open_turns.next_exit(@wiring.flags(from), (old self).rotor(from))
+    @is_open(from, exit)
+      and result == exits[exit]
+      and @rotor(from) == (exit + 1) % exits.size
+      and every each in 0..exits.size {
+        @exit_traffic(from, each) == (old self).exit_traffic(from, each) + Int(each == exit)
+      }
+  }
+
   @check_send(from, 1)
+  proof @wiring.one_more_token(@ledger.network, from, @ledger.earlier[from], @ledger.recent()[from])
   @ledger.step(from)
 }
 
@@ -235,7 +245,27 @@ pub spec fn Router.has_finished(self) -> Bool {
 // Makes each change in turn, or none of them if one is wrong. It takes about as long as building
 // the router did, however few the changes are, so give those that belong together in one list.
 pub fn Router.change(edit self, list: [Change]) fails ChangeError {
+  spec size = (old self).network().node_count()
   claim if fails { identical(self, old self) }
+
+  // Every token stays at its node, and no rotor or count is altered.
+  claim @network().node_count() == size and @released() == (old self).released()
+  claim every node in 0..size {
+    @resting_at(node) + @moving_at(node) == (old self).resting_at(node) + (old self).moving_at(node)
+      and @arrivals(node) == (old self).arrivals(node)
+      and @departures(node) == (old self).departures(node)
+      and @rotor(node) == (old self).rotor(node)
+      and every to in 0..size { @traffic(node, to) == (old self).traffic(node, to) }
+  }
+
+  // Exits keep their positions and their traffic, and new ones have none.
+  claim every node in 0..size {
+    exits = (old self).network().exits(node)
+    exits.is_prefix_of(@network().exits(node)) and every exit in 0..@network().exits(node).size {
+      @exit_traffic(node, exit)
+        == if exit < exits.size { (old self).exit_traffic(node, exit) } else { 0 }
+    }
+  }
 
   (next_ledger, next_wiring) = changes.carry_out(list, @ledger, @wiring)
   @pockets = Pockets.new(next_ledger.network)
@@ -282,6 +312,7 @@ pub fn Router.network(self) -> read Network { @wiring.network }
 // Whether the exit at one position among a node's exits is open. It panics if there's no such exit.
 pub fn Router.is_open(self, from: Int, exit: Int) -> Bool {
   require @network().has(from), 0 <= exit < @network().exits(from).size
+  claim result == @wiring.flags(from)[exit]
 
   @wiring.is_open(from, exit)
 }
@@ -396,10 +427,20 @@ pub fn Router.departures(self, node: Int) -> Int {
 // looks at all of the node's exits, so use `exit_traffic` to read every link of a hub.
 pub fn Router.traffic(self, from: Int, to: Int) -> Int {
   require @network().has(from), @network().has(to)
-  claim if not @wiring.switches.has(from) {
-    result == ledger.traffic(@network(), from, @departures(from), to)
-  }
+  claim result == @wiring.sent(from, @departures(from), to)
 
+  // Since the last change, it has grown by just the tokens that `arrivals` counts from that node.
+  claim result
+    == @wiring.sent(from, @ledger.earlier[from], to)
+      + ledger.traffic(@ledger.network, from, @ledger.recent()[from], to)
+
+  proof @wiring.sends_alike(
+    @ledger.network,
+    from,
+    @ledger.earlier[from],
+    @ledger.recent()[from],
+    to,
+  )
   @wiring.traffic(@ledger, from, to)
 }
 
@@ -407,11 +448,7 @@ pub fn Router.traffic(self, from: Int, to: Int) -> Int {
 // there's no such exit.
 pub fn Router.exit_traffic(self, from: Int, exit: Int) -> Int {
   require @network().has(from), 0 <= exit < @network().exits(from).size
-
-  spec degree = @network().exits(from).size
-  claim if not @wiring.switches.has(from) {
-    result == rotor.taken(degree, @network().first_rotor(from), @departures(from), exit)
-  }
+  claim result == @wiring.taken(from, @departures(from), exit)
 
   @wiring.exit_traffic(@ledger, from, exit)
 }
@@ -420,6 +457,7 @@ pub fn Router.exit_traffic(self, from: Int, exit: Int) -> Int {
 // open exit from there on, going round. It's 0 if the node has no exits.
 pub fn Router.rotor(self, node: Int) -> Int {
   require @network().has(node)
+  claim result == @wiring.turned(node, @departures(node))
 
   spec degree = @network().exits(node).size
   claim if degree > 0 and not @wiring.switches.has(node) {

@@ -8,6 +8,7 @@
 import ./least_action
 import ./ledger { Ledger, inflow, traffic }
 import ./reach
+import ./rotor
 
 spec fn can_rest(ledger: Ledger, node: Int) -> Bool {
   reach.can_rest(ledger.network, ledger.census.places, node)
@@ -87,6 +88,7 @@ proof fn bounds_outside(finished: Ledger, other: Ledger, trap: [Bool]) {
       and (trap[node] or other.recent()[node] <= finished.recent()[node])
   }
 
+  prove other.recent().size == places.size and finished.recent().size == places.size
   spec padded = range_list(0, places.size)
     .map(node => if trap[node] { other.recent()[node] } else { finished.recent()[node] })
   prove every to in 0..places.size {
@@ -97,6 +99,21 @@ proof fn bounds_outside(finished: Ledger, other: Ledger, trap: [Bool]) {
         not trap[from]
           or (traffic(network, from, padded[from], to) == 0
             and traffic(network, from, finished.recent()[from], to) == 0)
+      } by {
+        if trap[from] {
+          rotor.sends_only_by_exits(
+            network.exits(from),
+            network.first_rotor(from),
+            padded[from],
+            to,
+          )
+          rotor.sends_only_by_exits(
+            network.exits(from),
+            network.first_rotor(from),
+            finished.recent()[from],
+            to,
+          )
+        }
       }
 
       sum_same(
