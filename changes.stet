@@ -4,6 +4,7 @@
 // then built again, once for the whole list.
 
 import ./census { Census, Place }
+import ./layout { Layout }
 import ./ledger { Ledger }
 import ./network { Role, max_size }
 import ./switch { Exits }
@@ -54,10 +55,29 @@ internal fn carry_out(changes: [Change], ledger: Ledger, wiring: Wiring) -> (Led
     result.1.fits(result.0) and keeps_counts(ledger, wiring, result.0, result.1)
   }
 
+  claim succeeds == layout.allows_first(wiring, changes, changes.size)
+  claim if fails ChangeError { index, .. } {
+    layout.allows_first(wiring, changes, index)
+      and not layout.allows_first(wiring, changes, index + 1)
+      and index < changes.size
+  }
+
+  claim if succeeds {
+    every node in 0..wiring.network.node_count() {
+      layout.of(result.1, node) == layout.after(wiring, changes, node)
+    }
+  }
+
   var draft = Draft.new(ledger, max_size - wiring.network.exit_count())
   for index, change in changes {
-    invariant draft.comes_from(ledger, wiring)
+    invariant draft.comes_from(ledger, wiring) and layout.allows_first(wiring, changes, index)
+    invariant draft.spare_exits == max_size - layout.exit_count(wiring, changes[..index])
+    invariant every node in 0..draft.roles.size {
+      draft.layout(wiring, node) == layout.after(wiring, changes[..index], node)
+    }
 
+    prove changes[..index + 1][..index] == changes[..index]
+    prove draft.allows(wiring, change) == layout.allows(wiring, changes[..index], change)
     draft.make(change, wiring) catch reason { fail ChangeError { index, reason } }
   }
 
@@ -128,6 +148,25 @@ spec fn Draft.extends(self, wiring: Wiring) -> Bool {
   }
 }
 
+spec fn Draft.layout(self, wiring: Wiring, node: Int) -> Layout {
+  role = @roles.get(node) else Role.pass
+  own = @exits.get(node) else return Layout { ..layout.of(wiring, node), role }
+  Layout { role, exits: own.targets, is_open: own.flags() }
+}
+
+spec fn Draft.allows(self, wiring: Wiring, change: Change) -> Bool {
+  size = @roles.size
+  match change {
+    :close(from, to) | :reopen(from, to) => 0 <= from < size
+      and 0 <= to < size
+      and any target in @layout(wiring, from).exits { target == to }
+    :add_exit(from, to) => 0 <= from < size and 0 <= to < size and @spare_exits > 0
+    :set_role(node, role) => 0 <= node < size
+      and not (role is :settle(room) and room < 0)
+      and (role == :absorb or @roles[node] != :absorb)
+  }
+}
+
 fn Draft.new(ledger: Ledger, spare_exits: Int) -> Draft {
   Draft {
     roles: List.filled_by(ledger.network.node_count(), node => ledger.network.role(node)),
@@ -141,6 +180,13 @@ fn Draft.make(edit self, change: Change, wiring: Wiring) fails Refusal {
   proved require @extends(wiring)
   claim @extends(wiring) and @places.size == old @places.size
   claim every node, place in @places { place.tokens() == (old @places)[node].tokens() }
+  claim succeeds == (old self).allows(wiring, change)
+  claim if succeeds {
+    @spare_exits == old @spare_exits - Int(change is :add_exit(_, _))
+      and every node in 0..@roles.size {
+        @layout(wiring, node) == (old self).layout(wiring, node).changed(node, change)
+      }
+  }
 
   match change {
     :close(from, to) | :reopen(from, to) => {
@@ -179,6 +225,9 @@ fn Draft.set_role(edit self, node: Int, role: Role) fails Refusal {
 fn Draft.finish(take self, ledger: Ledger, wiring: Wiring) -> (Ledger, Wiring) {
   proved require wiring.fits(ledger) and @comes_from(ledger, wiring)
   claim result.1.fits(result.0) and keeps_counts(ledger, wiring, result.0, result.1)
+  claim every node in 0..wiring.network.node_count() {
+    layout.of(result.1, node) == (old self).layout(wiring, node)
+  }
 
   changed = wiring.with_changes(ledger, @roles, @exits)
   prove every node in 0..@roles.size { changed.agrees_at(ledger, node) } by {

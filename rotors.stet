@@ -3,6 +3,7 @@
 pub module
 
 import ./changes
+import ./layout
 import ./ledger { Ledger }
 import ./moves
 import ./network
@@ -246,7 +247,22 @@ pub spec fn Router.has_finished(self) -> Bool {
 // the router did, however few the changes are, so give those that belong together in one list.
 pub fn Router.change(edit self, list: [Change]) fails ChangeError {
   spec size = (old self).network().node_count()
+  claim succeeds == layout.allows_first(old @wiring, list, list.size)
   claim if fails { identical(self, old self) }
+
+  // It names the first change that's wrong.
+  claim if fails ChangeError { index, .. } {
+    0 <= index < list.size
+      and layout.allows_first(@wiring, list, index)
+      and not layout.allows(@wiring, list[..index], list[index])
+  }
+
+  // Each node has the role, the exits and the closed exits that making the changes in turn gives.
+  claim if succeeds {
+    every node in 0..size {
+      layout.of(@wiring, node) == layout.after(old @wiring, list, node)
+    }
+  }
 
   // Every token stays at its node, and no rotor or count is altered.
   claim @network().node_count() == size and @released() == (old self).released()
