@@ -1,6 +1,7 @@
 // Counts the tokens at each node, and decides which of them come to rest.
 
 import ./network { Role }
+import ./refills
 
 // `capacity` is the number of tokens that may settle here. `resting` counts those that have settled
 // or been absorbed.
@@ -85,11 +86,13 @@ internal fn Census.of(take places: List<Place>, filled: [Int]) -> Census {
   proved require every place in places { place.is_sound() }
   proved require every node in filled { 0 <= node < places.size }
   proved require every node, place in places { not place.has_filled() or filled.has(node) }
-  claim result.places == old places
+  claim result.places == old places and result.fill_order == refills.tidied(filled, result.places)
 
   var fill_order = List<Int>(), is_listed = List.filled(places.size, false)
   for at, node in reverse filled {
     invariant is_listed.size == places.size
+    invariant fill_order.reversed() == refills.tidied(filled[at..], places)
+    invariant every each, flag in is_listed { not flag or filled[at..].has(each) }
     invariant every each in fill_order { 0 <= each < places.size }
     invariant every each, flag in is_listed {
       fill_order.count_of(each) == Int(flag) and (not flag or places[each].has_filled())
@@ -99,6 +102,7 @@ internal fn Census.of(take places: List<Place>, filled: [Int]) -> Census {
       is_listed[filled[done]] or not places[filled[done]].has_filled()
     }
 
+    prove filled[at..][1..] == filled[at + 1..]
     if places[node].has_filled() and not is_listed[node] {
       is_listed[node] = true
       fill_order.push(node)

@@ -7,6 +7,7 @@ import ./census { Census, Place }
 import ./layout { Layout }
 import ./ledger { Ledger }
 import ./network { Role, max_size }
+import ./refills
 import ./switch { Exits }
 import ./wiring { Wiring }
 
@@ -68,9 +69,15 @@ internal fn carry_out(changes: [Change], ledger: Ledger, wiring: Wiring) -> (Led
     }
   }
 
+  claim if succeeds {
+    result.0.census.fill_order == layout.fill_order_after(ledger.census, changes)
+  }
+
+  proof refills.is_already_tidy(ledger.census.fill_order, ledger.census.places)
   var draft = Draft.new(ledger, max_size - wiring.network.exit_count())
   for index, change in changes {
     invariant draft.comes_from(ledger, wiring) and layout.allows_first(wiring, changes, index)
+    invariant draft.fill_order() == layout.fill_order_after(ledger.census, changes[..index])
     invariant draft.spare_exits == max_size - layout.exit_count(wiring, changes[..index])
     invariant every node in 0..draft.roles.size {
       draft.layout(wiring, node) == layout.after(wiring, changes[..index], node)
@@ -154,6 +161,8 @@ spec fn Draft.layout(self, wiring: Wiring, node: Int) -> Layout {
   Layout { role, exits: own.targets, is_open: own.flags() }
 }
 
+spec fn Draft.fill_order(self) -> List<Int> { refills.tidied(@filled, @places) }
+
 spec fn Draft.allows(self, wiring: Wiring, change: Change) -> Bool {
   size = @roles.size
   match change {
@@ -180,6 +189,13 @@ fn Draft.make(edit self, change: Change, wiring: Wiring) fails Refusal {
   proved require @extends(wiring)
   claim @extends(wiring) and @places.size == old @places.size
   claim every node, place in @places { place.tokens() == (old @places)[node].tokens() }
+  claim if succeeds and change is :set_role(node, role) {
+    is_full = role is :settle(room) and 0 < room <= @places[node].tokens()
+    @fill_order() == refills.reordered((old self).fill_order(), node, is_full)
+  } else {
+    @fill_order() == (old self).fill_order()
+  }
+
   claim succeeds == (old self).allows(wiring, change)
   claim if succeeds {
     @spare_exits == old @spare_exits - Int(change is :add_exit(_, _))
@@ -217,6 +233,7 @@ fn Draft.set_role(edit self, node: Int, role: Role) fails Refusal {
 
   before = @places[node]
   after = Place.new(role, before.resting + before.moving)
+  proof refills.one_change(@filled, @places, node, after)
   if after.has_filled() and not before.has_filled() { @filled.push(node) }
   @places[node] = after
   @roles[node] = role
@@ -225,6 +242,7 @@ fn Draft.set_role(edit self, node: Int, role: Role) fails Refusal {
 fn Draft.finish(take self, ledger: Ledger, wiring: Wiring) -> (Ledger, Wiring) {
   proved require wiring.fits(ledger) and @comes_from(ledger, wiring)
   claim result.1.fits(result.0) and keeps_counts(ledger, wiring, result.0, result.1)
+  claim result.0.census.fill_order == (old self).fill_order()
   claim every node in 0..wiring.network.node_count() {
     layout.of(result.1, node) == (old self).layout(wiring, node)
   }

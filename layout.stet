@@ -1,8 +1,10 @@
 // What a list of changes has to do, which is what a change is measured against. Nothing here is
 // compiled.
 
+import ./census { Census }
 import ./changes { Change }
 import ./network { Role, max_size }
+import ./refills
 import ./wiring { Wiring }
 
 // All that can be changed about one node.
@@ -41,6 +43,15 @@ spec fn Layout.with_link(self, to: Int, is_open: Bool) -> Layout {
   flags = range_list(0, min(@exits.size, @is_open.size))
     .map(exit => if @exits[exit] == to { is_open } else { @is_open[exit] })
   Layout { ..self, is_open: flags }
+}
+
+// The fill order once these changes have been made in turn.
+internal spec fn fill_order_after(census: Census, changes: [Change]) -> List<Int> {
+  last = changes.last() else return census.fill_order
+  order = fill_order_after(census, changes[..changes.size - 1])
+  :set_role(node, role) = last else return order
+  place = census.places.get(node) else return order
+  refills.reordered(order, node, role is :settle(room) and 0 < room <= place.tokens())
 }
 
 // Whether a change can be made, once those in `done` have been.

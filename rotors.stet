@@ -264,6 +264,10 @@ pub fn Router.change(edit self, list: [Change]) fails ChangeError {
     }
   }
 
+  claim if succeeds {
+    @ledger.census.fill_order == layout.fill_order_after((old @ledger).census, list)
+  }
+
   // Every token stays at its node, and no rotor or count is altered.
   claim @network().node_count() == size and @released() == (old self).released()
   claim every node in 0..size {

@@ -1,0 +1,95 @@
+// Why it's right to tidy the fill order once, after a whole list of changes. Nothing here is
+// compiled.
+
+import ./census { Place }
+
+spec fn is_full(places: [Place], node: Int) -> Bool {
+  0 <= node < places.size and places[node].has_filled()
+}
+
+// The places in `filled` that are full now, each at the last position that it has there.
+internal spec fn tidied(filled: [Int], places: [Place]) -> List<Int> {
+  claim every node in result { is_full(places, node) }
+  claim every node in filled { not is_full(places, node) or result.has(node) }
+
+  node = filled.first() else return []
+  rest = tidied(filled[1..], places)
+  if is_full(places, node) and not filled[1..].has(node) { [node] + rest } else { rest }
+}
+
+// The rule for one change. A place that's full before and after keeps its position, one that's no
+// longer full leaves the order, and one that has become full joins its end.
+internal spec fn reordered(order: [Int], node: Int, is_now_full: Bool) -> List<Int> {
+  if not is_now_full { return order.filter(other => other != node) }
+  if order.has(node) { order } else { order + [node] }
+}
+
+internal proof fn is_already_tidy(order: [Int], places: [Place]) {
+  require every node in order { is_full(places, node) and order.count_of(node) <= 1 }
+  decreases order.size
+  claim tidied(order, places) == order
+
+  if order.size > 0 {
+    prove order == [order[0]] + order[1..]
+    prove every node in order {
+      order.count_of(node) == Int(node == order[0]) + order[1..].count_of(node)
+    }
+
+    is_already_tidy(order[1..], places)
+  }
+}
+
+internal proof fn one_change(filled: [Int], places: [Place], node: Int, place: Place) {
+  require 0 <= node < places.size, not places[node].has_filled() or filled.has(node)
+
+  spec joins = place.has_filled() and not places[node].has_filled()
+  spec after = places.with_item_at(node, place)
+  claim tidied(if joins { filled + [node] } else { filled }, after)
+    == reordered(tidied(filled, places), node, place.has_filled())
+
+  if joins {
+    joining(filled, places, after, node)
+  } else if place.has_filled() {
+    staying(filled, places, after)
+  } else {
+    leaving(filled, places, after, node)
+  }
+}
+
+proof fn joining(filled: [Int], before: [Place], after: [Place], node: Int) {
+  require is_full(after, node), not is_full(before, node)
+  require every other in filled {
+    other == node or is_full(after, other) == is_full(before, other)
+  }
+
+  decreases filled.size
+  claim tidied(filled + [node], after) == tidied(filled, before) + [node]
+
+  if filled.size > 0 {
+    prove (filled + [node])[1..] == filled[1..] + [node]
+    joining(filled[1..], before, after, node)
+  }
+}
+
+proof fn staying(filled: [Int], before: [Place], after: [Place]) {
+  require every node in filled { is_full(after, node) == is_full(before, node) }
+  decreases filled.size
+  claim tidied(filled, after) == tidied(filled, before)
+
+  if filled.size > 0 { staying(filled[1..], before, after) }
+}
+
+proof fn leaving(filled: [Int], before: [Place], after: [Place], node: Int) {
+  require not is_full(after, node)
+  require every other in filled {
+    other == node or is_full(after, other) == is_full(before, other)
+  }
+
+  decreases filled.size
+  claim tidied(filled, after) == tidied(filled, before).filter(other => other != node)
+
+  if filled.size > 0 {
+    leaving(filled[1..], before, after, node)
+    filter_join([filled[0]], tidied(filled[1..], before), other => other != node)
+  }
+}
