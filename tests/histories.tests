@@ -135,6 +135,41 @@ test "so does any series of calls and changes" (seed: u64) {
   }
 }
 
+// All that a Router reports of one node.
+fn counts_at(router: Router, at: Int) -> List<Int> {
+  own: List<Int> = [
+    router.arrivals(at),
+    router.resting_at(at),
+    router.moving_at(at),
+    router.rotor(at),
+  ]
+  own + List.filled_by(router.network().exits(at).size, exit => router.exit_traffic(at, exit))
+}
+
+// A change can free trapped tokens, so it matters just where each pace has left them.
+test "given the same calls and changes, every pace gives the same counts" (seed: u64) {
+  var rng = random.new(seed)
+  for shape in Shape.all {
+    nodes = draw_nodes(edit rng, shape)
+    var routers = Pace.all.map(_ => Router.new(Network.new(nodes)))
+    for _ in 0..8 {
+      changes = draw_changes(edit rng, nodes, shape)
+      (source, count, launched) = (rng.below(nodes.size), rng.below(30), rng.below(nodes.size))
+      for number, pace in Pace.all {
+        edit router = routers[number]
+        router.release(source, count)
+        _ = refusal(edit router, changes)
+        _ = router.launch(launched)
+        router.run(pace)
+      }
+
+      for at in 0..nodes.size {
+        expect routers.all(router => counts_at(router, at) == counts_at(routers[0], at))
+      }
+    }
+  }
+}
+
 // Such moves can't settle a token, and there can be too many of them to make or to count.
 test "a run or a launch moves no token from a node that never led to a resting place" (seed: u64) {
   var rng = random.new(seed)
