@@ -14,8 +14,8 @@ internal type Wiring {
   pub readonly network: Frozen<Network>,
 
   // The nodes whose exits have ever been changed. The others have used all of theirs in turn, ever
-  // since their first rotor.
-  pub readonly switches: Map<Int, Switch> = Map(),
+  // since their first rotor. A change shares the switches that it leaves alone.
+  pub readonly switches: Map<Int, Frozen<Switch>> = Map(),
 }
   claim every node, switch in @switches {
     @network.has(node) and switch.exits.targets == @network.exits(node)
@@ -156,7 +156,7 @@ internal fn Wiring.with_changes(
       }
     }
 
-    switches[node] = @switch_to(ledger, node, own)
+    switches[node] = Frozen.of(@switch_to(ledger, node, own))
   }
 
   network = built(roles.size, node => {
