@@ -54,6 +54,75 @@ fn main() {
 
 The demo draws a larger cluster in cluster.bmp: `stet build demo/main.stet -o tmp/demo && tmp/demo`.
 
+## Changing the network
+`change` takes a list of changes between any two calls, and keeps every token, rotor and count.
+
+| Change | What it does |
+|-|-|
+| `:close(from, to)`, `:reopen(from, to)` | Closes or reopens every exit from one node to another, in that direction only. A closed exit keeps its position and its traffic, and tokens pass over it to the next open one. |
+| `:add_exit(from, to)` | Adds an open exit at the end of a node's sequence. |
+| `:set_role(node, role)` | Gives a node a role, and sorts its tokens afresh at once. A sink can't be given another. |
+
+If one of them is wrong, none is made, and a `ChangeError` gives its `index`, from 0, and the `reason`.
+A call takes about as long as building the router did, whether it has one change or 10,000, so put
+those that belong together in one list. That's about 0.15 s on a lattice of a million nodes.
+
+```stet
+import local/rotors { Change, Router }
+import local/rotors/lattice { Cell, Lattice }
+
+fn main() {
+  grid = Lattice.new(21, 21)
+  var router = Router.new(grid.network(_ => Cell {}))
+  router.release(grid.center(), 50)
+  router.run()
+
+  // Put up a wall just east of the source, and carry on.
+  var wall = List<Change>()
+  for y in 5..=15 {
+    (left, right) = (grid.node(11, y), grid.node(12, y))
+    wall.extend([:close(left, right), :close(right, left)])
+  }
+
+  router.change(wall)
+  router.release(grid.center(), 200)
+  router.run()
+  Console.print("{router.settled()} settled, {router.absorbed()} absorbed")  // 248 and 2
+
+  for y in 0..grid.height {
+    row = List.filled_by(grid.width, x => {
+      cell = if router.resting_at(grid.node(x, y)) > 0 { "o" } else { "." }
+      cell + if router.is_open(grid.node(x, y), 1) { " " } else { "|" }  // Exit 1 leads east.
+    })
+
+    Console.print(row.join(""))
+  }
+}
+```
+```text
+. . . . . . o o o o o o o o . . . . . . .
+. . . . o o o o o o o o o o . . . . . . .
+. . . o o o o o o o o o o o o . . . . . .
+. . o o o o o o o o o o o o o . . . . . .
+. . o o o o o o o o o o o o o . . . . . .
+. o o o o o o o o o o o|o o . . . . . . .
+. o o o o o o o o o o o|o . . . . . . . .
+. o o o o o o o o o o o|o o . . . . . . .
+. o o o o o o o o o o o|o o . . . . . . .
+o o o o o o o o o o o o|o o o . . . . . .
+o o o o o o o o o o o o|o o o . . . . . .
+o o o o o o o o o o o o|o o o . . . . . .
+o o o o o o o o o o o o|o o . . . . . . .
+. o o o o o o o o o o o|o . . . . . . . .
+. o o o o o o o o o o o|o o . . . . . . .
+. . o o o o o o o o o o|o o . . . . . . .
+. . . o o o o o o o o o o o o . . . . . .
+. . . o o o o o o o o o o o o . . . . . .
+. . . . o o o o o o o o o o o . . . . . .
+. . . . . . o o o o o o o . . . . . . . .
+. . . . . . . . . o o o . . . . . . . . .
+```
+
 ## A Router's calls
 | Call | What it does |
 |-|-|
@@ -61,13 +130,16 @@ The demo draws a larger cluster in cluster.bmp: `stet build demo/main.stet -o tm
 | `step(node)`, `send(node, count)` | Moves one token, or a batch, along one link. |
 | `launch(node)` | Releases one token, moves it to the end, and says how and where it ended. |
 | `run(pace)` | Moves every token until it rests or is trapped. |
+| `change(list)` | Closes and reopens links, adds exits and sets roles. |
+| `network().exits(node)`, `network().role(node)` | A node's present exits, closed ones included, and its role. |
+| `is_open(node, exit)` | Whether the exit at that position is open. |
 | `released()`, `settled()`, `absorbed()`, `moving()` | The totals. Trapped tokens count as moving. |
-| `arrivals(node)`, `departures(node)`, `resting_at(node)`, `moving_at(node)` | A node's counts. A release counts as an arrival. |
+| `arrivals(node)`, `departures(node)`, `resting_at(node)`, `moving_at(node)` | A node's counts, over the router's whole life. A release counts as an arrival. |
 | `traffic(from, to)` | How many tokens have gone from one node to another. It looks at all of the first one's exits. |
 | `exit_traffic(node, exit)` | How many have taken the exit at that position. Use it to read every link of a hub. |
-| `rotor(node)` | Which of a node's exits is next. |
+| `rotor(node)` | Where a node's rotor points. The next token takes the first open exit from there on. |
 | `fill_order()` | The full places, in the order in which they filled. |
-| `trapped()` | Where there are tokens that can't reach a resting place, and how many. |
+| `trapped()` | Where there are tokens that can't reach a resting place as the network now stands, and how many. |
 
 `run` has three paces. When it succeeds, they differ only in speed and in the fill order. These times
 are for one core.
@@ -83,26 +155,41 @@ have come. If the fill order has to be that of each token going all the way in i
 
 A leap estimates how many tokens each node will send, and corrects that to the exact answer. It works
 over the whole network, so batches are faster for a small cluster on a much larger lattice. It needs
-links that go both ways equally often, as a lattice's usually do. On other networks it may run in
-batches, but don't count on a fill order.
+open links that go both ways equally often, as a lattice's usually do, so close a wall in both
+directions. On other networks it may run in batches, but don't count on a fill order.
 
-At most 10^18 tokens can be released, or can leave one node, and a call fails before it passes that.
-A run has no time limit, and a network that keeps sending tokens back can take very many moves.
+## Limits
+- At most 10^18 tokens can be released, or can leave one node, in a router's whole life. A call fails
+  before it passes that.
+- A run has no time limit, and a network that keeps sending tokens back can take very many moves.
+- Launches and a run can leave different traffic and rotors in an overfilled pocket, which is a group
+  of nodes with no way out, no sink and too little room for the tokens that come to it.
+- A token that's trapped by places that have filled may take as long to stop as it would have taken
+  to settle there.
 
 ## What's proved
-These hold after any series of calls, at any pace.
+These hold after any series of calls and changes, at any pace.
 
 Counts
 - Settled, absorbed and moving tokens add up to those released, and each total is the sum of the
   nodes' own counts.
-- A node's rotor, its traffic and its neighbors' arrivals are just what using its exits in turn gives.
-- A place keeps as many of its arrivals as it has room for, and no more. A resting token stays there.
+- A node's rotor, its traffic and its neighbors' arrivals are just what using its open exits in turn
+  gives. No token takes a closed exit.
+- A place keeps as many of its tokens as it has room for, and no more. Only a change can make a resting
+  token move again.
 - A `release`, a `step` or a `send` that fails changes nothing, a valid one isn't refused, and none
   of them overflows or panics.
 
+Changes
+- A list is refused just when one of its changes is wrong in its turn. The error has the index of the
+  first such change, and nothing is changed.
+- Otherwise each node's role, exits and closed exits, and the fill order, are what making the changes
+  in turn gives.
+- Every token stays at its node, and no rotor, arrivals, departures or traffic is altered.
+
 Trapped tokens
-- `trapped()` lists just the moving tokens that have no path to a sink or to a place with room, in
-  order of their nodes. No later call lowers the number of tokens moving at nodes with no such path.
+- `trapped()` lists just the moving tokens that have no open path to a sink or to a place with room,
+  in order of their nodes. Only a change can lower the number of tokens moving at such nodes.
 - A `run` that succeeds leaves only trapped tokens moving. It fails only if a node's departures and
   its moving tokens come to more than 10^18.
 - A `launch` that succeeds has walked one token from its source by the rotors, and moved no other.
@@ -110,14 +197,15 @@ Trapped tokens
   only on a node that doesn't exist, or at one of the limits of 10^18.
 
 The order of moves (proved.stet)
-- Take two routers with the same network and the same releases, in which every token is resting or
-  trapped. They have the same totals, and as many tokens resting at each node.
+- Take two routers that were built with the same network, or are copies of one router, and have since
+  had the same releases and no change. Once every token is resting or trapped, they have the same
+  totals, and as many tokens resting at each node.
 - If no token is trapped, all of their counts, traffic and rotors are identical. Otherwise that's
   proved for the nodes from which a token could still come to rest.
 
 The fill order
 - It has each full place once, and nothing else.
-- A place that a later call fills is listed later. Only a run `:in_one_leap` can lose the order.
+- A place that a later release or move fills is listed later. Only a run `:in_one_leap` can lose the order.
 
 Networks and lattices
 - `Network.new` refuses just the networks that are invalid or too large, and keeps the exits, roles
@@ -128,7 +216,7 @@ Networks and lattices
   `cell_at` functions that this package's own programs pass. Others are only tested.
 
 Apart from those on `release`, `step` and `send`, the proofs are about calls that return. They don't
-show that a `run` or a `launch` ends, or that it never panics.
+show that a `run` or a `launch` ends, or that it, a `change` or reading a rotor or traffic never panics.
 
 ## What's checked on every call
 A leap's answer is checked, and it would panic if it sent tokens that a node doesn't have, passed
@@ -136,16 +224,20 @@ tokens round a cycle or stopped short. What's proved is that an answer which pas
 the rules above.
 
 ## What's only tested
-The first five are compared with a slow, plain model (tests/model.tests), on generated networks and
+The first six are compared with a slow, plain model (tests/model.tests), on generated networks and
 series of calls.
 - A `run` and a `launch` end, even when tokens are trapped.
-- They move no token from a node that never led to a resting place.
+- They move no token from a node that has no open path to a sink, or to a place with room above 0,
+  full or not.
 - Where trapped tokens are left, and the traffic and rotors at the nodes from which none can rest.
   They're the same at every pace.
 - The order of the places that fill during one `send` or `run`.
 - A leap finds an answer that passes its checks.
-- A leap is taken on the common lattices, and a `run` or a `launch` doesn't overflow.
+- The reason that's given for refusing a change.
+- Routers that are run at different paces between the same changes have the same counts throughout.
+- A leap is taken on the common lattices, with walls too, and a `run` or a `launch` doesn't overflow.
 - A lattice builds a network from valid cells, and its common exit sequences, `center` and `outside`
   are right.
 - Clusters are round, and spreads are even.
-- Networks of a million nodes, and a cluster of 100,000, run correctly (test/large.stet).
+- Networks of a million nodes, and a cluster of 100,000, run and are changed correctly, and 10,000
+  changes take about as long as building (test/large.stet).

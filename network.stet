@@ -1,4 +1,5 @@
-// The ground of a simulation: the nodes, their exits, and where tokens may rest.
+// The nodes, their exits, and where tokens may rest. A network is fixed, so a change builds
+// another.
 
 // The most nodes, and the most exits in all, that the graph library can search.
 internal const max_size = 1 << 30

@@ -6,6 +6,9 @@
 //
 // The nodes from which no token could ever rest, even in an empty network, make one more pocket
 // between them. It never has room, so a token stops as soon as it comes to one of them.
+//
+// All of this is about a ledger's network, which has only the open exits. A change finds the
+// pockets afresh.
 
 part proofs/traps
 
