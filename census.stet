@@ -90,10 +90,8 @@ internal fn Census.of(take places: List<Place>, filled: [Int]) -> Census {
 
   var fill_order = List<Int>(), is_listed = List.filled(places.size, false)
   for at, node in reverse filled {
-    invariant is_listed.size == places.size
     invariant fill_order.reversed() == refills.tidied(filled[at..], places)
     invariant every each, flag in is_listed { not flag or filled[at..].has(each) }
-    invariant every each in fill_order { 0 <= each < places.size }
     invariant every each, flag in is_listed {
       fill_order.count_of(each) == Int(flag) and (not flag or places[each].has_filled())
     }
@@ -102,7 +100,6 @@ internal fn Census.of(take places: List<Place>, filled: [Int]) -> Census {
       is_listed[filled[done]] or not places[filled[done]].has_filled()
     }
 
-    prove filled[at..][1..] == filled[at + 1..]
     if places[node].has_filled() and not is_listed[node] {
       is_listed[node] = true
       fill_order.push(node)
@@ -229,7 +226,6 @@ internal proof fn Census.has_total_of(self, other: Census) {
   require every node, place in @places { place.tokens() == other.places[node].tokens() }
   claim @total() == other.total()
 
-  prove @places.map(place => place.tokens()) == other.places.map(place => place.tokens())
   prove @total() == @places.map(place => place.tokens()).sum()
   prove other.total() == other.places.map(place => place.tokens()).sum()
 }

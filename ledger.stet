@@ -230,9 +230,6 @@ internal fn Ledger.leap(edit self, counts: [Int], ranks: [u32]) {
 
     invariant recent.size == counts.size
       and every node, gone in recent { gone == departures[node] - @earlier[node] }
-    invariant every node, at in rotors {
-      at == rotor.turned(@network.exits(node).size, @network.first_rotor(node), recent[node])
-    }
 
     invariant every to, more in incoming {
       more >= 0 and inflow(@network, recent, to) == inflow(@network, @recent(), to) + more

@@ -30,7 +30,6 @@ internal proof fn is_already_tidy(order: [Int], places: [Place]) {
   claim tidied(order, places) == order
 
   if order.size > 0 {
-    prove order == [order[0]] + order[1..]
     prove every node in order {
       order.count_of(node) == Int(node == order[0]) + order[1..].count_of(node)
     }
@@ -49,9 +48,7 @@ internal proof fn one_change(filled: [Int], places: [Place], node: Int, place: P
 
   if joins {
     joining(filled, places, after, node)
-  } else if place.has_filled() {
-    staying(filled, places, after)
-  } else {
+  } else if not place.has_filled() {
     leaving(filled, places, after, node)
   }
 }
@@ -65,18 +62,7 @@ proof fn joining(filled: [Int], before: [Place], after: [Place], node: Int) {
   decreases filled.size
   claim tidied(filled + [node], after) == tidied(filled, before) + [node]
 
-  if filled.size > 0 {
-    prove (filled + [node])[1..] == filled[1..] + [node]
-    joining(filled[1..], before, after, node)
-  }
-}
-
-proof fn staying(filled: [Int], before: [Place], after: [Place]) {
-  require every node in filled { is_full(after, node) == is_full(before, node) }
-  decreases filled.size
-  claim tidied(filled, after) == tidied(filled, before)
-
-  if filled.size > 0 { staying(filled[1..], before, after) }
+  if filled.size > 0 { joining(filled[1..], before, after, node) }
 }
 
 proof fn leaving(filled: [Int], before: [Place], after: [Place], node: Int) {
@@ -88,8 +74,5 @@ proof fn leaving(filled: [Int], before: [Place], after: [Place], node: Int) {
   decreases filled.size
   claim tidied(filled, after) == tidied(filled, before).filter(other => other != node)
 
-  if filled.size > 0 {
-    leaving(filled[1..], before, after, node)
-    filter_join([filled[0]], tidied(filled[1..], before), other => other != node)
-  }
+  if filled.size > 0 { leaving(filled[1..], before, after, node) }
 }

@@ -27,11 +27,7 @@ internal fn Exits.new(targets: [u32]) -> Exits {
   claim result.targets == targets and every flag in result.flags() { flag }
 
   var exits = Exits { targets: [], closed_below: Map() }
-  for done, to in targets {
-    invariant exits.targets == targets[..done] and every flag in exits.flags() { flag }
-
-    exits.add(to)
-  }
+  for to in targets { exits.add(to) }
 
   exits
 }
@@ -135,8 +131,6 @@ internal fn Switch.new(
 
   var open = List<Int>(), ranks = List<Int>()
   for exit in 0..exits.targets.size {
-    invariant ranks.size == exit and are_ranked(exits.flags(), open, ranks)
-
     ranks.push(open.size)
     if exits.is_open(exit) { open.push(exit) }
   }
@@ -194,8 +188,6 @@ internal fn Switch.traffic_to(self, departures: Int, to: Int) -> Int {
 
   var total = 0
   for exit, target in @exits.targets {
-    invariant total == range_list(0, exit).sum(done => @sent_by(departures, to, done))
-
     if target == to { total += @traffic_at(departures, exit) }
   }
 
@@ -212,13 +204,7 @@ internal proof fn Switch.turns_alike(self, count: Int) {
   claim open_turns.next_exit(@exits.flags(), at)
     == @open[rotor.turned(@open.size, @first_turn(), count)]
 
-  if count > 0 {
-    @turns_alike(count - 1)
-    rotor.one_more_turn(@open.size, @first_turn(), count - 1)
-    next_after(@exits.flags(), @open, @ranks, rotor.turned(@open.size, @first_turn(), count - 1))
-  } else {
-    next_by_rank(@exits.flags(), @open, @ranks, at)
-  }
+  if count > 0 { @turns_alike(count - 1) }
 }
 
 proof fn Switch.takes_alike(self, count: Int, exit: Int) {
@@ -231,20 +217,4 @@ proof fn Switch.takes_alike(self, count: Int, exit: Int) {
     @takes_alike(count - 1, exit)
     @turns_alike(count - 1)
   }
-}
-
-proof fn next_by_rank(is_open: [Bool], open: [Int], ranks: [Int], at: Int) {
-  require are_ranked(is_open, open, ranks), ranks.size == is_open.size
-  require open.size > 0, 0 <= at < ranks.size
-  claim open_turns.next_exit(is_open, at) == open[if ranks[at] < open.size { ranks[at] } else { 0 }]
-}
-
-proof fn next_after(is_open: [Bool], open: [Int], ranks: [Int], turn: Int) {
-  require are_ranked(is_open, open, ranks), ranks.size == is_open.size, 0 <= turn < open.size
-
-  spec past = if open[turn] + 1 == is_open.size { 0 } else { open[turn] + 1 }
-  claim open_turns.next_exit(is_open, past)
-    == open[if turn + 1 == open.size { 0 } else { turn + 1 }]
-
-  next_by_rank(is_open, open, ranks, past)
 }

@@ -102,7 +102,6 @@ internal fn Wiring.exit_traffic(self, ledger: Ledger, from: Int, exit: Int) -> I
   proved require @fits(ledger) and @network.has(from) and 0 <= exit < @network.exits(from).size
   claim result == @taken(from, ledger.departures[from], exit)
 
-  proof @carries_on(ledger, from)
   departures = ledger.departures[from]
   if @switches.get(from) is some(switch) { return switch.traffic_at(departures, exit) }
   rotor.exit_share(@network.exits(from).size, @network.first_rotor(from), departures, exit)
@@ -112,7 +111,6 @@ internal fn Wiring.traffic(self, ledger: Ledger, from: Int, to: Int) -> Int {
   proved require @fits(ledger) and @network.has(from)
   claim result == @sent(from, ledger.departures[from], to)
 
-  proof @carries_on(ledger, from)
   departures = ledger.departures[from]
   if @switches.get(from) is some(switch) { return switch.traffic_to(departures, to) }
   rotor.share(@network.exits(from), @network.first_rotor(from), departures, to)

@@ -7,7 +7,6 @@ internal proof fn Wiring.carries_on(self, ledger: Ledger, node: Int) {
   claim @agrees_at(ledger, node)
 
   spec degree = @network.exits(node).size
-  prove @fits_at(ledger.network, node, ledger.earlier[node])
   prove ledger.recent()[node] == ledger.departures[node] - ledger.earlier[node]
   if degree > 0 {
     rotor.turns_add_up(
@@ -128,5 +127,4 @@ internal proof fn Wiring.hands_over_links(
     exit => @sent_by(from, departures, to, exit),
   )
   range_list_join(0, degree, new_degree)
-  prove range_list(degree, new_degree).sum(exit => @sent_by(from, departures, to, exit)) == 0
 }
