@@ -1,5 +1,4 @@
-// The nodes, their exits, and where tokens may rest. A network is fixed, so a change builds
-// another.
+// The nodes, their exits, and where tokens may rest. A change to a network builds a new one.
 
 // The most nodes, and the most exits in all, that the graph library can search.
 internal const max_size = 1 << 30

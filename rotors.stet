@@ -96,7 +96,10 @@ pub type Router {
 
 pub fn Router.new(take network: Network) -> Router {
   claim result.network() == old network and result.released() == 0
-  claim result.knows_fill_order and result.wiring.switches.is_empty()
+  claim result.knows_fill_order
+
+  // Every exit is open, and no token has left a node.
+  claim result.ledger.network == old network and result.wiring.switches.is_empty()
   claim every count in result.ledger.earlier { count == 0 }
 
   pockets = Pockets.new(network)
