@@ -8,14 +8,18 @@ None.
 2. Every node uses its open exits strictly in turn, no token takes a closed exit, and the arrivals,
    traffic and rotors say so.
 3. Once all tokens have stopped, it makes no difference whether they moved singly or in batches.
-   Given the same calls and changes, runs at every pace give the same counts, traffic and rotors.
+   Given the same calls and changes, runs at every pace give the same counts, traffic and rotors,
+   so long as none is cut short by a limit on its moves, which leaves open which moves it makes.
 4. A token that can't reach a resting place, by the open exits and the roles as they now stand, is
    reported as trapped. No other token is, and a run ends even so.
 5. No place holds more tokens than it has room for, and no token passes a place that has room.
 6. The fill order has each full place once, in the order in which they last became full.
-7. A release, a step, a batch or a list of changes that's refused changes nothing.
+7. A release, a step, a batch, a limit on moves or a list of changes that's refused changes nothing.
 8. A change never loses or makes up a token, and never alters a rotor or the arrivals, departures and
    traffic already counted.
+9. A run never makes more moves than its limit, and the number that it reports is just what it added
+   to the nodes' departures.
+10. A run that says it has finished leaves only trapped tokens moving.
 
 ## Other rules
 Moving
@@ -30,6 +34,18 @@ Moving
   count toward it.
 - A call that moves or releases tokens, or changes the network, fails on a node that doesn't exist.
   One that only reads, and `Lattice.node`, panic instead, as an index does.
+
+Runs with a limit
+- A run that can end within its limit does just what one with no limit does, fill order included. Any
+  other makes exactly that many moves, and they're all moves that it would have made with no limit.
+- It has finished if a further run would have no move to make. So it hasn't while a trapped token is
+  still on its way to a pocket.
+- It fails at a count's limit of 10^18 only if the moves that it still has would pass that. It then
+  keeps the moves that it has made, and doesn't report them.
+- A router remembers nothing of a run that was cut short. The next one starts from where the tokens
+  stand, as it does after moves by hand, and shares out a pocket's room afresh.
+- A leap that's cut short goes in batches. It may first have leapt over the moves outside pockets, and
+  lost the fill order.
 
 Trapped tokens
 - A trapped token counts as moving, and is also reported as trapped.
