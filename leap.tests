@@ -1,3 +1,4 @@
+import ./budget { Budget }
 import ./moves
 import ./network { Node }
 import ./tests/model { Few, World, node_count }
@@ -28,7 +29,8 @@ test "any guess is corrected to the moves that single tokens make" (
 
     ranks = plan.correct(leapt.network)
     leapt.leap(plan.counts, ranks)
-    moves.singly(edit stepped, held)
+    var budget = Budget.unlimited()
+    moves.singly(edit stepped, held, edit budget)
     expect leapt.departures == stepped.departures and leapt.census.places == stepped.census.places
   }
 }

@@ -2,7 +2,11 @@
 //
 // Each takes `held`, which says for each node how many moving tokens are to be left standing there,
 // and moves all the others. The caller has to hold back any token that would never stop.
+//
+// Each also counts its moves off a budget, and stops early once that's spent. The loops are inlined
+// all the way into Router.run, so that a run with no limit does no counting.
 
+import ./budget { Budget }
 import ./estimate
 import ./leap { Plan }
 import ./ledger { Ledger, endless, max_count }
@@ -13,7 +17,7 @@ import ./traps { Pockets }
 internal data Overflow {}
 
 // Takes each token as far as it may go before it moves the next.
-internal fn singly(edit ledger: Ledger, held: [Int]) fails Overflow {
+internal inline fn singly(edit ledger: Ledger, held: [Int], edit budget: Budget) fails Overflow {
   require held.size == ledger.network.node_count()
   proved require every count in held { count >= 0 }
   claim ledger.has_same_releases(old ledger) and ledger.follows(old ledger)
@@ -27,8 +31,10 @@ internal fn singly(edit ledger: Ledger, held: [Int]) fails Overflow {
           ledger.census.places[node].moving <= held[node] + Int(node == at)
         }
 
+        if budget.is_spent() { return }
         if ledger.departures[at] == max_count { fail Overflow {} }
         at = ledger.step(at)
+        budget.spend(1)
       }
     }
   }
@@ -36,7 +42,8 @@ internal fn singly(edit ledger: Ledger, held: [Int]) fails Overflow {
 
 // Visits the nodes that have tokens to move, first come first served, and sends on all of a node's
 // tokens at once.
-internal fn in_batches(edit ledger: Ledger, held: [Int]) fails Overflow {
+internal inline fn in_batches(edit ledger: Ledger, held: [Int], edit budget: Budget)
+    fails Overflow {
   require held.size == ledger.network.node_count()
   proved require every count in held { count >= 0 }
   claim ledger.has_same_releases(old ledger) and ledger.follows(old ledger)
@@ -56,8 +63,10 @@ internal fn in_batches(edit ledger: Ledger, held: [Int]) fails Overflow {
       is_queued[node] or place.moving <= held[node]
     }
 
+    if budget.is_spent() { return }
+
     is_queued[from] = false
-    count = spare(ledger, held, from)
+    count = budget.share_of(spare(ledger, held, from))
     if count > max_count - ledger.departures[from] { fail Overflow {} }
 
     // It's quicker to follow a lone token until it meets others than to queue it at every node.
@@ -68,8 +77,10 @@ internal fn in_batches(edit ledger: Ledger, held: [Int]) fails Overflow {
           is_queued[node] or place.moving <= held[node] + Int(node == to)
         }
 
+        if budget.is_spent() { return }
         if ledger.departures[to] == max_count { fail Overflow {} }
         to = ledger.step(to)
+        budget.spend(1)
       }
 
       continue
@@ -78,6 +89,7 @@ internal fn in_batches(edit ledger: Ledger, held: [Int]) fails Overflow {
     var at = Int(ledger.rotors[from])
     spec first = at
     ledger.send(from, count)
+    budget.spend(count)
 
     // A small batch at a large hub uses only a few of its exits.
     exits = ledger.network.exits(from)
@@ -115,9 +127,14 @@ spec fn is_in_queue(is_queued: [Bool], queue: [u32]) -> Bool {
   }
 }
 
-// Goes straight to the end, and returns true. If the network has one-way links, or a count might
-// overflow, it does nothing and returns false.
-internal fn in_one_leap(edit ledger: Ledger, held: [Int], pockets: Pockets) -> Bool {
+// Goes straight to the end, and returns true. If the network has one-way links, a count might
+// overflow or the end is beyond the budget, it does nothing and returns false.
+internal fn in_one_leap(
+  edit ledger: Ledger,
+  held: [Int],
+  pockets: Pockets,
+  edit budget: Budget,
+) -> Bool {
   require held.size == ledger.network.node_count()
   claim ledger.has_same_releases(old ledger) and ledger.follows(old ledger)
   claim if result { ledger.has_stopped(held) } else { identical(ledger, old ledger) }
@@ -134,7 +151,11 @@ internal fn in_one_leap(edit ledger: Ledger, held: [Int], pockets: Pockets) -> B
     if count > max_count - ledger.departures[node] { return false }
   }
 
+  skipped = plan.counts.sum(count => i128(count))
+  if not budget.covers(skipped) { return false }
+
   ledger.leap(plan.counts, ranks)
+  budget.spend(skipped)
 
   // The ledger has checked that the leap didn't go too far, but not that it went far enough.
   if not are_done(ledger, held) { panic("a leap stops short") }

@@ -2,6 +2,7 @@
 
 pub module
 
+import ./budget { Budget }
 import ./changes
 import ./layout
 import ./ledger { Ledger }
@@ -55,6 +56,18 @@ pub type Pace =
   // may run in batches instead.
   | in_one_leap
 
+// What a run with a limit did. It has finished if a further run would have no move to make.
+pub data Progress { moves: Int, is_finished: Bool }
+
+// A limit on a run's moves that's below 0 or above max_count.
+pub data BadLimit { limit: Int }
+
+BadLimit is Shown {
+  fn text(self) -> Text {
+    "a run's limit has to be from 0 to {max_count} moves, not {@limit}"
+  }
+}
+
 // How a token's walk ended, and at which node.
 pub type Outcome = settled(Int) | absorbed(Int) | trapped(Int)
 
@@ -92,7 +105,9 @@ pub type Router {
   }
 
   // Only a leap loses the fill order, and it can't be found again.
-  claim every method except [run, move_all_but] { @knows_fill_order == old @knows_fill_order }
+  claim every method except [run, run_for, move_all, move_all_but] {
+    @knows_fill_order == old @knows_fill_order
+  }
 
 pub fn Router.new(take network: Network) -> Router {
   claim result.network() == old network and result.released() == 0
@@ -231,14 +246,19 @@ pub fn Router.run(edit self, pace: Pace = :in_batches) fails MoveError {
     @knows_fill_order == old @knows_fill_order
   }
 
-  // Tokens wait where they enter a pocket until all have come. Which of them get its room then
-  // doesn't depend on the order in which they came.
-  @move_all_but(@pockets.hold_all(), pace)
+  var budget = Budget.unlimited()
+  _ = @move_all(pace, edit budget)
+}
 
-  spec gathered = @ledger
-  surplus = @pockets.hold_surplus(@ledger.census.places)
-  @move_all_but(surplus, pace)
-  proof @pockets.surplus_is_trapped(surplus, gathered, @ledger)
+// Does what `run` does, if that takes at most `limit` moves. Otherwise it makes just that many of
+// them, and leaves the tokens where they've got to. A move is one token going along one link.
+pub fn Router.run_for(edit self, limit: Int, pace: Pace = :in_batches) -> Progress
+    fails MoveError | BadLimit {
+  if not 0 <= limit <= max_count { fail BadLimit { limit } }
+
+  var budget = Budget.new(limit)
+  is_finished = @move_all(pace, edit budget)
+  Progress { moves: limit - budget.left, is_finished }
 }
 
 // Whether every token is resting or trapped.
@@ -296,21 +316,37 @@ pub fn Router.change(edit self, list: [Change]) fails ChangeError {
   @wiring = next_wiring
 }
 
-fn Router.move_all_but(edit self, held: [Int], pace: Pace) fails MoveError {
+// Makes a run's moves until the budget is spent, and returns whether it has made them all.
+inline fn Router.move_all(edit self, pace: Pace, edit budget: Budget) -> Bool fails MoveError {
+  // Tokens wait where they enter a pocket until all have come. Which of them get its room then
+  // doesn't depend on the order in which they came.
+  if not @move_all_but(@pockets.hold_all(), pace, edit budget) { return false }
+
+  spec gathered = @ledger
+  surplus = @pockets.hold_surplus(@ledger.census.places)
+  if not @move_all_but(surplus, pace, edit budget) { return false }
+
+  proof @pockets.surplus_is_trapped(surplus, gathered, @ledger)
+  true
+}
+
+// The same, but it leaves `held` moving tokens standing at each node.
+inline fn Router.move_all_but(edit self, held: [Int], pace: Pace, edit budget: Budget) -> Bool
+    fails MoveError {
   proved require held.size == @network().node_count() and every count in held { count >= 0 }
   claim @ledger.has_same_releases(old @ledger) and identical(@pockets, old @pockets)
   claim if succeeds { @ledger.has_stopped(held) } else { @ledger.has_met_limit() }
 
-  if moves.are_done(@ledger, held) { return }
+  if moves.are_done(@ledger, held) { return true }
 
   {
     match pace {
-      :singly => moves.singly(edit @ledger, held)
-      :in_batches => moves.in_batches(edit @ledger, held)
+      :singly => moves.singly(edit @ledger, held, edit budget)
+      :in_batches => moves.in_batches(edit @ledger, held, edit budget)
       :in_one_leap => {
         filled_before = @ledger.census.fill_order.size
-        if not moves.in_one_leap(edit @ledger, held, @pockets) {
-          moves.in_batches(edit @ledger, held)
+        if not moves.in_one_leap(edit @ledger, held, @pockets, edit budget) {
+          moves.in_batches(edit @ledger, held, edit budget)
         } else if @ledger.census.fill_order.size > filled_before {
           @knows_fill_order = false
         }
@@ -319,6 +355,8 @@ fn Router.move_all_but(edit self, held: [Int], pace: Pace) fails MoveError {
   } catch moves.Overflow(_) {
     fail :count_too_large
   }
+
+  not budget.is_spent() or moves.are_done(@ledger, held)
 }
 
 fn Router.check_send(self, from: Int, count: Int) fails MoveError {

@@ -1,0 +1,130 @@
+// Runs that have a limit on their moves.
+
+import rotors { BadLimit, Network, Node, Pace, Progress, Router, Trapped, max_count }
+import ../lattice { Cell, Lattice }
+
+fn finished(moves: Int) -> Progress { Progress { moves, is_finished: true } }
+fn cut_short(moves: Int) -> Progress { Progress { moves, is_finished: false } }
+
+// Node 0 has these tokens, and passes them to three sinks.
+fn fan(count: Int) -> Router {
+  sink = Node { role: :absorb }
+  var router = Router.new(Network.new([Node { exits: [1, 2, 3] }, sink, sink, sink]))
+  router.release(0, count)
+  router
+}
+
+fn carried(router: Router) -> List<Int> { [0, 1, 2].map(exit => router.exit_traffic(0, exit)) }
+
+test "a run stops at its limit, and the next one carries on" {
+  var router = fan(10)
+  pace = each(Pace.all)
+  expect router.run_for(4, pace) == cut_short(4)
+  expect carried(router) == [2, 1, 1] and router.rotor(0) == 1 and router.moving() == 6
+  expect router.run_for(6, pace) == finished(6) and carried(router) == [4, 3, 3]
+  expect router.run_for(5, pace) == finished(0)
+}
+
+test "the network can be changed after a run is cut short" {
+  var router = fan(10)
+  pace = each(Pace.all)
+  expect router.run_for(4, pace) == cut_short(4)
+  router.change([:close(0, 2)])
+  expect router.run_for(100, pace) == finished(6)
+  expect carried(router) == [5, 1, 4] and router.rotor(0) == 1
+}
+
+test "a huge batch is cut short at once" {
+  var router = fan(10.pow(15))
+  expect router.run_for(10.pow(14), each(:in_batches, :in_one_leap)) == cut_short(10.pow(14))
+  expect carried(router) == [33_333_333_333_334, 33_333_333_333_333, 33_333_333_333_333]
+  expect router.moving() == 9 * 10.pow(14)
+}
+
+test "a limit of 0 only says whether there's a move to make" {
+  var router = fan(0)
+  pace = each(Pace.all)
+  expect router.run_for(0, pace) == finished(0)
+  router.release(0)
+  before = router
+  expect router.run_for(0, pace) == cut_short(0) and router == before
+}
+
+test "a bad limit is refused, and changes nothing" {
+  var router = fan(each(0, 1))
+  before = router
+  limit = each(-1, max_count + 1, Int.min_value(), Int.max_value())
+  expect router.run_for(limit, each(Pace.all)) fails BadLimit { limit }
+  expect router == before
+}
+
+test "a limit stops a run that would never come back" {
+  var nodes = List.filled_by(64, node => Node { exits: [0, node + 1] })
+  nodes.push(Node { role: :absorb })
+  var router = Router.new(Network.new(nodes))
+  router.release(0)
+  expect router.run_for(1_000_000, each(Pace.all)) == cut_short(1_000_000)
+  expect router.moving_at(0) == 1 and router.trapped().is_empty()
+  expect router.departures(0) == 500_004 and router.arrivals(18) > 0
+  for node in 19..=64 { expect router.arrivals(node) == 0 }
+}
+
+test "a run hasn't finished while a trapped token is on its way to a pocket" {
+  var router =
+    Router.new(Network.new([Node { exits: [1] }, Node { exits: [2], role: :settle(1) }, Node {}]))
+  pace = each(Pace.all)
+  expect router.launch(0) == :settled(1)
+  router.release(0)
+  expect router.run_for(1, pace) == cut_short(1)
+  expect router.trapped() == [Trapped { node: 1, count: 1 }]
+  expect router.run_for(5, pace) == finished(1)
+  expect router.trapped() == [Trapped { node: 2, count: 1 }]
+}
+
+test "a run has finished even if it used its whole limit" {
+  var router = Router.new(Network.new([
+    Node { exits: [1, 2, 1, 3] },
+    Node { exits: [0], role: :settle(10) },
+    Node { role: :absorb },
+    Node {},
+  ]))
+
+  router.release(0, 1000)
+  expect router.run_for(each(2960, max_count), each(Pace.all)) == finished(2960)
+  expect router.settled() == 10 and router.absorbed() == 495
+  expect router.trapped() == [Trapped { node: 3, count: 495 }]
+}
+
+test "a leap that ends within its limit still leaps, and counts the moves that it skips" {
+  grid = Lattice.new(21, 21)
+  var router = Router.new(grid.network(_ => Cell {}))
+  router.release(grid.center(), 250)
+  expect router.run_for(each(9899, 10_000), :in_one_leap) == finished(9899)
+  expect router.settled() == 250 and router.arrivals(grid.center()) == 526
+  expect router.fill_order() fails rotors.OrderSkipped {}
+}
+
+test "a run fails at a count's limit only if the moves that it has left would pass it" {
+  var router = Router.new(Network.new([Node { exits: [0, 1] }, Node { role: :absorb }]))
+  router.release(0, max_count)
+  router.send(0, max_count - 3)
+  pace = each(Pace.all)
+
+  var greedy = copy router
+  expect greedy.run_for(4, pace) fails rotors.MoveError.count_too_large
+  expect router.run_for(3, pace) == cut_short(3) and router.departures(0) == max_count
+  expect router.run_for(0, pace) == cut_short(0)
+  expect router.run_for(1, pace) fails rotors.MoveError.count_too_large
+}
+
+test "only a run with no limit can make more moves than an Int can count" {
+  // The links go both ways, so that a leap is planned. Each token takes about 400 moves.
+  path = Lattice.new(39)
+  var router = Router.new(path.network(_ => Cell { steps: lattice.line, role: :pass }))
+  router.release(path.center(), max_count / 25)
+  pace = each(Pace.in_batches, :in_one_leap)
+  expect router.run_for(max_count, pace) == cut_short(max_count)
+  router.run(pace)
+  expect router.absorbed() == max_count / 25
+  expect List.filled_by(39, node => i128(router.departures(node))).sum() > 15 * i128(max_count)
+}
