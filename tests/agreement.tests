@@ -1,4 +1,4 @@
-import rotors { Network, Node, Pace, Role, Router }
+import rotors { Network, Node, Pace, Progress, Role, Router, max_count }
 import ./model { Few, Model, NodeNumber, World, node_count }
 
 test "launched tokens do what the model's do, in the same order" (world: World) {
@@ -78,6 +78,16 @@ test "batches sent by hand match single steps, and don't change the end" (
   }
 }
 
+test "a run in pieces, at any paces, ends as launching each token would" (
+  world: World,
+  pieces: List<(Few, Pace)>,
+) {
+  var router = world.router()
+  for (limit, pace) in pieces { _ = router.run_for(limit, pace) }
+  while not router.run_for(7).is_finished {}
+  world.launched().expect_same_end_as(router)
+}
+
 // A number of tokens of any magnitude, up to 4 * 10^15.
 type Power = Int where 0 <= it <= 14
 data Many { digits: Few, power: Power }
@@ -109,8 +119,21 @@ test "a leap ends as batches do on a two-way network, with any number of tokens"
 
   var batched = Router.new(Network.new(nodes))
   for (source, many) in releases { batched.release(source, many.count()) }
+  start = batched
   var leapt = copy batched
   batched.run(:in_batches)
   leapt.run(:in_one_leap)
   expect counts(leapt) == counts(batched)
+
+  // A limit that's just enough makes no difference, and one that's a move short is kept to.
+  needed = List.filled_by(node_count, at => batched.departures(at)).sum()
+  if not 0 < needed <= max_count { return }
+
+  for (pace, unlimited) in [(Pace.in_batches, batched), (Pace.in_one_leap, leapt)] {
+    var enough = copy start, short = copy start
+    expect enough.run_for(needed, pace) == Progress { moves: needed, is_finished: true }
+    expect enough == unlimited
+    expect short.run_for(needed - 1, pace) == Progress { moves: needed - 1, is_finished: false }
+    expect List.filled_by(node_count, at => short.departures(at)).sum() == needed - 1
+  }
 }

@@ -4,10 +4,10 @@
 // moves. These are drawn so that both are common.
 
 import random { Rng }
-import rotors { Change, Network, Node, Pace, Role, Router }
+import rotors { Change, Network, Node, Pace, Progress, Role, Router }
 import ./model { Model }
 
-type Call = release | step | send | launch | run | change
+type Call = release | step | send | launch | run | run_for | change
 type Shape = tangled | downhill | two_way
 
 fn draw<T: Copy>(edit rng: Rng, choices: [T]) -> T { choices[rng.below(choices.size)] }
@@ -73,6 +73,37 @@ fn refusal(edit router: Router, changes: [Change]) -> rotors.ChangeError? {
   none
 }
 
+// A run that can end within its limit does what any run does. Any other makes just that many of the
+// same moves, and the model then follows it, since it may choose which.
+fn expect_limited_run(edit rng: Rng, edit router: Router, edit model: Model, pace: Pace) {
+  var ended = copy model
+  if pace == :singly { ended.run_singly() } else { ended.run_in_batches() }
+  needed = ended.moves() - model.moves()
+  some_of_them = rng.below(needed + 1)
+  limit = draw(edit rng, [some_of_them, some_of_them, max(needed - 1, 0), needed, needed + 1])
+
+  var unlimited = copy router
+  unlimited.run(pace)
+  progress = router.run_for(limit, pace)
+  expect progress == Progress { moves: min(limit, needed), is_finished: limit >= needed }
+  if progress.is_finished {
+    expect router == unlimited
+    model = ended
+    return
+  }
+
+  departures = List.filled_by(model.nodes.size, at => router.departures(at))
+  expect departures.sum() == model.moves() + limit
+  for at, count in departures { expect count <= ended.departures(at) }
+
+  filled_before = copy model.fill_order
+  model.catch_up(departures)
+  order = router.fill_order() catch _ { return }
+  expect order.sorted() == model.fill_order.sorted()
+  expect order[..filled_before.size] == filled_before
+  model.fill_order = order
+}
+
 const moves: List<Call> = [:release, :release, :release, :step, :send, :launch, :run]
 
 fn expect_same_history(edit rng: Rng, shape: Shape, paces: [Pace], calls: [Call] = moves) {
@@ -98,6 +129,11 @@ fn expect_same_history(edit rng: Rng, shape: Shape, paces: [Pace], calls: [Call]
         pace = draw(edit rng, paces)
         router.run(pace)
         if pace == :singly { model.run_singly() } else { model.run_in_batches() }
+        if pace == :in_one_leap { may_have_leapt = true }
+      }
+      :run_for => {
+        pace = draw(edit rng, paces)
+        expect_limited_run(edit rng, edit router, edit model, pace)
         if pace == :in_one_leap { may_have_leapt = true }
       }
       :change => {
@@ -131,6 +167,15 @@ test "so does any series of calls and changes" (seed: u64) {
   for shape in Shape.all {
     for paces in [[Pace.singly, :in_batches], [:in_batches, :in_one_leap]] {
       expect_same_history(edit rng, shape, paces, moves + [:change, :change, :run])
+    }
+  }
+}
+
+test "so does any series in which runs have limits" (seed: u64) {
+  var rng = random.new(seed)
+  for shape in Shape.all {
+    for paces in [[Pace.singly, :in_batches], [:in_batches, :in_one_leap]] {
+      expect_same_history(edit rng, shape, paces, moves + [:change, :run_for, :run_for, :run_for])
     }
   }
 }

@@ -52,6 +52,21 @@ pub fn Model.run_in_batches(edit self) {
   @send_all_but(List.filled_by(@nodes.size, at => @surplus(at)), List.filled(@nodes.size, false))
 }
 
+pub fn Model.departures(self, at: Int) -> Int {
+  @positions(at).sum(exit => @exit_traffic.get((at, exit)) else 0)
+}
+
+pub fn Model.moves(self) -> Int { @traffic.values().sum() }
+
+// Moves single tokens until each node has its number of departures. It gets stuck if no series of
+// moves could have given those numbers.
+pub fn Model.catch_up(edit self, departures: [Int]) {
+  nodes = List.filled_by(@nodes.size, at => at)
+  while nodes.find_where(at => @moving[at] > 0 and @departures(at) < departures[at]) is some(at) {
+    _ = @send(at, 1)
+  }
+}
+
 // Leaves `held` tokens on each node, and all of them on a node that's stopped.
 fn Model.send_all_but(edit self, held: [Int], is_stopped: [Bool]) {
   var queue = List.filled_by(@nodes.size, at => at)
