@@ -33,11 +33,12 @@ internal fn is_two_way(network: Network, is_end: [Bool]) -> Bool {
 internal data Estimate { changes: List<F64>, is_precise: Bool }
 
 // Finds the changes that leave no node with a surplus, and none that sends with a shortfall.
-// `counts` is what each has sent so far.
+// `counts` is what each has sent so far. It gives up and returns none if they add up to more than
+// `ceiling`.
 //
 // It's projected successive over-relaxation. The best factor for that depends on how far the tokens
 // go, which isn't known, so the factor begins at 1 and creeps toward 2.
-internal fn flow(network: Network, surplus: [Int], counts: [Int]) -> Estimate {
+internal fn flow(network: Network, surplus: [Int], counts: [Int], ceiling: F64) -> Estimate? {
   var left = surplus.map(count => F64(count)), changes = List.filled(counts.size, 0.0)
   floors = counts.map(count => -F64(count))
 
@@ -49,6 +50,7 @@ internal fn flow(network: Network, surplus: [Int], counts: [Int]) -> Estimate {
     (moved, senders) = sweep(network, edit left, edit changes, floors, 2.0 - damping)
     sweeps += 1.0
     moved_in_all += moved
+    if moved_in_all > ceiling and changes.sum() > ceiling { return none }
 
     // A sweep mends about `damping` of the error, so this says that the rest is within tolerance.
     is_precise = moved <= damping * F64(senders) * tolerance

@@ -4,6 +4,7 @@
 // sends a guessed number from every node at once, and then corrects the guess. Any guess leads to
 // the exact answer, and a good one leads there quickly.
 
+import ./budget { Budget }
 import ./estimate
 import ./ledger { Ledger, endless, max_count }
 import ./network { Network }
@@ -12,6 +13,10 @@ import ./traps { Pockets }
 
 // Each estimate gains several digits on the last, and a count has at most 19.
 const max_estimates = 4
+
+// An estimate can overshoot on its way to the answer, by about a tenth on a lattice. So a plan is
+// given up only once it has this many times the moves that the budget allows.
+const headroom = 4.0
 
 // Moves that are being tried out. Unlike a Ledger, it can send tokens that a node doesn't have, and
 // take moves back.
@@ -22,16 +27,24 @@ internal type Plan {
   // How many tokens that leaves at each node, less the number that may stay there.
   pub readonly surplus: List<Int>,
   rotors: List<u32>,
+
+  // The number of moves at which it's given up. Without that, planning would take as long however
+  // low a run's limit was.
+  ceiling: F64,
 }
 
+// A plan has passed its ceiling, so the run is all but sure to be cut short.
+internal data TooFar {}
+
 // Starts with no moves. `held` is how many moving tokens are to be left standing at each node.
-internal fn Plan.new(ledger: Ledger, held: [Int]) -> Plan {
+internal fn Plan.new(ledger: Ledger, held: [Int], budget: Budget) -> Plan {
   surplus = List.filled_by(held.size, node => {
     place = ledger.census.places[node]
     if place.absorbs { -endless } else { place.moving - held[node] - min(place.room(), endless) }
   })
 
-  Plan { counts: List.filled(held.size, 0), surplus, rotors: ledger.rotors }
+  ceiling = if budget.has_limit { headroom * F64(budget.left) } else { F64.infinity() }
+  Plan { counts: List.filled(held.size, 0), surplus, rotors: ledger.rotors, ceiling }
 }
 
 // Has a node send `change` more tokens, or fewer if that's negative. It calls `touch` with each
@@ -63,9 +76,9 @@ internal inline fn Plan.adjust(
 
 // Sends an estimate from every node of a two-way network. It gives up and returns false if one is
 // over max_count.
-internal fn Plan.guess(edit self, network: Network, pockets: Pockets) -> Bool {
+internal fn Plan.guess(edit self, network: Network, pockets: Pockets) -> Bool fails TooFar {
   for _ in 0..max_estimates {
-    flow = estimate.flow(network, @surplus, @counts)
+    flow = estimate.flow(network, @surplus, @counts, @ceiling) else fail TooFar {}
 
     // They're all checked before any is sent, or those around a hub could add up to too many.
     changes = flow.changes.filter_map(amount => amount.round().to_int(-max_count, max_count))
@@ -100,7 +113,7 @@ fn Plan.take_back_laps(edit self, network: Network, pockets: Pockets) {
 }
 
 // Turns any guess into the exact answer, and returns the ranks that Ledger.leap asks for.
-internal fn Plan.correct(edit self, network: Network) -> List<u32> {
+internal fn Plan.correct(edit self, network: Network) -> List<u32> fails TooFar {
   // Take back the tokens that nodes didn't have, or that could have stayed. This has to come first,
   // or they could overfill a pocket and never stop.
   @adjust_until_done(network, (surplus, count) => max(min(surplus, 0), -count))
@@ -113,15 +126,17 @@ internal fn Plan.correct(edit self, network: Network) -> List<u32> {
 
 // Adjusts nodes by what `change_for` makes of their surplus and their count, until that's 0 for
 // all.
-inline fn Plan.adjust_until_done(edit self, network: Network, change_for: fn(Int, Int) -> Int) {
+inline fn Plan.adjust_until_done(edit self, network: Network, change_for: fn(Int, Int) -> Int)
+    fails TooFar {
   var due = List.filled_by(@counts.size, node => u32(node)), due_next = List<u32>()
-  var is_due = List.filled(@counts.size, true)
+  var is_due = List.filled(@counts.size, true), added = 0.0
   while not due.is_empty() {
     for node in due {
       is_due[node] = false
       change = change_for(@surplus[node], @counts[node])
       if change == 0 { continue }
 
+      added += F64(change)
       @adjust(network, node, change, to => {
         if not is_due[to] {
           is_due[to] = true
@@ -130,6 +145,7 @@ inline fn Plan.adjust_until_done(edit self, network: Network, change_for: fn(Int
       })
     }
 
+    if added > @ceiling { fail TooFar {} }
     swap(edit due, edit due_next)
     due_next.clear()
   }

@@ -20,7 +20,7 @@ test "any guess is corrected to the moves that single tokens make" (
       pockets.hold_all()
     }
 
-    var plan = Plan.new(leapt, held)
+    var plan = Plan.new(leapt, held, Budget.unlimited())
     for node, count in guess {
       if not leapt.network.exits(node).is_empty() {
         plan.adjust(leapt.network, node, count, _ => {})
@@ -37,7 +37,7 @@ test "any guess is corrected to the moves that single tokens make" (
 
 test "a guess that sends a token that isn't there into a dead end is taken back" {
   ledger = Ledger.new(Network.new([Node {}, Node { exits: [0] }]))
-  var plan = Plan.new(ledger, [0, 0])
+  var plan = Plan.new(ledger, [0, 0], Budget.unlimited())
   plan.adjust(ledger.network, 1, 1, _ => {})
   _ = plan.correct(ledger.network)
   expect plan.counts == [0, 0]

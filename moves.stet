@@ -127,39 +127,44 @@ spec fn is_in_queue(is_queued: [Bool], queue: [u32]) -> Bool {
   }
 }
 
-// Goes straight to the end, and returns true. If the network has one-way links, a count might
-// overflow or the end is beyond the budget, it does nothing and returns false.
+internal type Leap =
+  | made
+  | declined  // The network has one-way links, or a count might overflow.
+  | too_far   // The end is beyond the budget, or an estimate of it is far beyond.
+
+// Goes straight to the end, or else does nothing and says why.
 internal fn in_one_leap(
   edit ledger: Ledger,
   held: [Int],
   pockets: Pockets,
   edit budget: Budget,
-) -> Bool {
+) -> Leap {
   require held.size == ledger.network.node_count()
   claim ledger.has_same_releases(old ledger) and ledger.follows(old ledger)
-  claim if result { ledger.has_stopped(held) } else { identical(ledger, old ledger) }
+  claim if result == :made { ledger.has_stopped(held) } else { identical(ledger, old ledger) }
 
   is_end =
     List.filled_by(held.size, node => ledger.census.places[node].absorbs or held[node] == endless)
-  if not estimate.is_two_way(ledger.network, is_end) { return false }
+  if not estimate.is_two_way(ledger.network, is_end) { return :declined }
 
-  var plan = Plan.new(ledger, held)
-  if not plan.guess(ledger.network, pockets) { return false }
+  var plan = Plan.new(ledger, held, budget)
+  has_guessed = plan.guess(ledger.network, pockets) catch _ { return :too_far }
+  if not has_guessed { return :declined }
 
-  ranks = plan.correct(ledger.network)
+  ranks = plan.correct(ledger.network) catch _ { return :too_far }
   for node, count in plan.counts {
-    if count > max_count - ledger.departures[node] { return false }
+    if count > max_count - ledger.departures[node] { return :declined }
   }
 
   skipped = plan.counts.sum(count => i128(count))
-  if not budget.covers(skipped) { return false }
+  if not budget.covers(skipped) { return :too_far }
 
   ledger.leap(plan.counts, ranks)
   budget.spend(skipped)
 
   // The ledger has checked that the leap didn't go too far, but not that it went far enough.
   if not are_done(ledger, held) { panic("a leap stops short") }
-  true
+  :made
 }
 
 // Whether no token is free to move.

@@ -345,9 +345,13 @@ inline fn Router.move_all_but(edit self, held: [Int], pace: Pace, edit budget: B
       :in_batches => moves.in_batches(edit @ledger, held, edit budget)
       :in_one_leap => {
         filled_before = @ledger.census.fill_order.size
-        if not moves.in_one_leap(edit @ledger, held, @pockets, edit budget) {
-          moves.in_batches(edit @ledger, held, edit budget)
-        } else if @ledger.census.fill_order.size > filled_before {
+        leap = moves.in_one_leap(edit @ledger, held, @pockets, edit budget)
+        if leap != :made { moves.in_batches(edit @ledger, held, edit budget) }
+
+        // A few tokens can stop far sooner than their estimate does. Batches have then found the
+        // leap's answer, which has no fill order with a limit, as it has none without.
+        has_leapt = leap == :made or (leap == :too_far and moves.are_done(@ledger, held))
+        if has_leapt and @ledger.census.fill_order.size > filled_before {
           @knows_fill_order = false
         }
       }

@@ -128,3 +128,28 @@ test "only a run with no limit can make more moves than an Int can count" {
   expect router.absorbed() == max_count / 25
   expect List.filled_by(39, node => i128(router.departures(node))).sum() > 15 * i128(max_count)
 }
+
+test "a leap that's cut short doesn't first plan all of its moves" {
+  // The token turns back at every node that's new to it, and so takes 10^8 moves to get out.
+  path = Lattice.new(20_001)
+  var router = Router.new(path.network(point => {
+    Cell { steps: lattice.line, role: :pass, rotor: Int(point.x > 10_000) }
+  }))
+
+  router.release(path.center(), each(1, max_count))
+  expect router.run_for(1000, :in_one_leap) == cut_short(1000)
+}
+
+test "a leap that ends far sooner than its estimate answers as it does with no limit" {
+  // The token takes the first of the hub's exits, and the estimate takes them all alike.
+  var router = Router.new(Network.new([
+    Node { exits: [1] + List.filled(999, 0) },
+    Node { exits: [0], role: :settle(1) },
+  ]))
+
+  router.release(0)
+  var unlimited = copy router
+  unlimited.run(:in_one_leap)
+  expect router.run_for(1, :in_one_leap) == finished(1) and router == unlimited
+  expect router.fill_order() fails rotors.OrderSkipped {}
+}
