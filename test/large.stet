@@ -2,7 +2,7 @@
 // answer, and wouldn't finish if a search, a run, a change or reading results took quadratic time.
 
 import ../lattice { Cell, Lattice }
-import ../rotors { Change, Network, Node, Pace, Router, Trapped }
+import ../rotors { Change, Network, Node, Pace, Progress, Router, Trapped, max_count }
 
 const long = 1_000_000
 
@@ -15,6 +15,8 @@ fn main() {
   change_grid()
   grow_round_wall()
   change_hub()
+  for pace in Pace.all { cut_short(pace) }
+  leap_within_limit()
 }
 
 fn ensure(holds: Bool, rule: Str) {
@@ -198,4 +200,40 @@ fn change_hub() {
   }
 
   read_results(router, is_rewired: true)
+}
+
+fn moves_made(router: Router) -> Int {
+  List.filled_by(router.network().node_count(), node => router.departures(node)).sum()
+}
+
+// With no limit, draining this grid would take minutes in one leap, and far longer at other paces.
+fn cut_short(pace: Pace) {
+  grid = Lattice.new(1000, 1000)
+  var router = Router.new(grid.network(_ => Cell {}))
+  router.release(grid.center(), max_count)
+  limit = if pace == :singly { 10 * long } else { max_count }
+  start = Clock.monotonic()
+  progress = router.run_for(limit, pace)
+  ensure(Clock.monotonic() - start < 20s, "a run that's cut short comes back")
+  ensure(progress == Progress { moves: limit, is_finished: false }, "it uses its whole limit")
+  ensure(moves_made(router) == limit, "those are the moves that it made")
+  read_results(router)
+}
+
+fn leap_within_limit() {
+  grid = Lattice.new(365, 365)
+  var router = Router.new(grid.network(_ => Cell {}))
+  router.release(grid.center(), 100_000)
+  var unlimited = copy router
+  start = Clock.monotonic()
+  unlimited.run(:in_one_leap)
+  leaping = Clock.monotonic() - start
+
+  // Batches would take about 40 times as long.
+  needed = moves_made(unlimited)
+  before = Clock.monotonic()
+  progress = router.run_for(needed, :in_one_leap)
+  ensure(Clock.monotonic() - before < leaping * 5 + 2s, "a leap that just fits is still a leap")
+  ensure(progress == Progress { moves: needed, is_finished: true }, "it counts what it skips")
+  ensure(router == unlimited, "it ends as it does with no limit")
 }
