@@ -141,15 +141,15 @@ test "a leap that's cut short doesn't first plan all of its moves" {
 }
 
 test "a leap that ends far sooner than its estimate answers as it does with no limit" {
-  // The token takes the first of the hub's exits, and the estimate takes them all alike.
+  // The tokens take the first of node 0's exits, and the estimate takes all of them alike.
   var router = Router.new(Network.new([
-    Node { exits: [1] + List.filled(999, 0) },
-    Node { exits: [0], role: :settle(1) },
+    Node { exits: List.filled(100, 1) + List.filled(9900, 0) },
+    Node { exits: List.filled(100, 0), role: :settle(100) },
   ]))
 
-  router.release(0)
+  router.release(0, 100)
   var unlimited = copy router
   unlimited.run(:in_one_leap)
-  expect router.run_for(1, :in_one_leap) == finished(1) and router == unlimited
+  expect router.run_for(100, :in_one_leap) == finished(100) and router == unlimited
   expect router.fill_order() fails rotors.OrderSkipped {}
 }
