@@ -29,3 +29,8 @@ internal inline fn Budget.spend(edit self, moves: i128) {
 
   if @has_limit { @left -= Int(moves) }
 }
+
+// Whether this is `before` with that many moves counted off it.
+internal spec fn Budget.has_spent(self, before: Budget, moves: Int) -> Bool {
+  moves >= 0 and @has_limit == before.has_limit and (not @has_limit or @left == before.left - moves)
+}

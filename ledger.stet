@@ -218,12 +218,14 @@ internal fn Ledger.leap(edit self, counts: [Int], ranks: [u32]) {
 
   claim @has_same_releases(old self)
   claim every node, count in counts { @departures[node] == (old @departures)[node] + count }
+  claim @moves() == (old self).moves() + counts.sum()
 
   var departures = copy @departures, rotors = copy @rotors, incoming = List.filled(counts.size, 0)
   spec var recent: List<Int> = @recent()
   for from, count in counts {
     invariant departures.size == counts.size and rotors.size == counts.size
     invariant incoming.size == counts.size and incoming.sum() == counts[..from].sum()
+    invariant departures.sum() == @departures.sum() + counts[..from].sum()
     invariant every node, gone in departures {
       gone == @departures[node] + if node < from { counts[node] } else { 0 }
     }
@@ -278,6 +280,15 @@ internal spec fn Ledger.follows(self, before: Ledger) -> Bool {
 internal spec fn Ledger.has_stopped(self, held: [Int]) -> Bool {
   held.size == @census.places.size
     and every node, place in @census.places { place.moving <= held[node] }
+}
+
+// How many moves have been made, in the router's whole life.
+internal spec fn Ledger.moves(self) -> Int { @departures.sum() }
+
+// Whether some node can't send its moving tokens, or `most` of them if it has more, without passing
+// max_count.
+internal spec fn Ledger.meets_limit_within(self, most: Int) -> Bool {
+  any node, place in @census.places { @departures[node] + min(place.moving, most) > max_count }
 }
 
 // Whether some node can't send all of its moving tokens without passing max_count.

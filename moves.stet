@@ -21,7 +21,9 @@ internal inline fn singly(edit ledger: Ledger, held: [Int], edit budget: Budget)
   require held.size == ledger.network.node_count()
   proved require every count in held { count >= 0 }
   claim ledger.has_same_releases(old ledger) and ledger.follows(old ledger)
-  claim if succeeds { ledger.has_stopped(held) } else { ledger.has_met_limit() }
+  claim budget.has_spent(old budget, ledger.moves() - (old ledger).moves())
+  claim if succeeds { budget.is_spent() or ledger.has_stopped(held) }
+  claim if fails { ledger.meets_limit_within(budget.left) }
 
   for start in 0..held.size {
     while spare(ledger, held, start) > 0 {
@@ -47,7 +49,9 @@ internal inline fn in_batches(edit ledger: Ledger, held: [Int], edit budget: Bud
   require held.size == ledger.network.node_count()
   proved require every count in held { count >= 0 }
   claim ledger.has_same_releases(old ledger) and ledger.follows(old ledger)
-  claim if succeeds { ledger.has_stopped(held) } else { ledger.has_met_limit() }
+  claim budget.has_spent(old budget, ledger.moves() - (old ledger).moves())
+  claim if succeeds { budget.is_spent() or ledger.has_stopped(held) }
+  claim if fails { ledger.meets_limit_within(budget.left) }
 
   var is_queued = List.filled_by(held.size, node => spare(ledger, held, node) > 0)
   var queue = Deque<u32>()
@@ -58,6 +62,7 @@ internal inline fn in_batches(edit ledger: Ledger, held: [Int], edit budget: Bud
   }
 
   while queue.pop_front() is some(from) {
+    invariant budget.has_spent(old budget, ledger.moves() - (old ledger).moves())
     invariant is_in_queue(is_queued, queue.items())
     invariant every node, place in ledger.census.places {
       is_queued[node] or place.moving <= held[node]
@@ -66,13 +71,16 @@ internal inline fn in_batches(edit ledger: Ledger, held: [Int], edit budget: Bud
     if budget.is_spent() { return }
 
     is_queued[from] = false
-    count = budget.share_of(spare(ledger, held, from))
+    proof ledger.census.total_bounds_each_place()
+    waiting = spare(ledger, held, from)
+    count = budget.share_of(waiting)
     if count > max_count - ledger.departures[from] { fail Overflow {} }
 
     // It's quicker to follow a lone token until it meets others than to queue it at every node.
-    if count == 1 {
+    if waiting == 1 {
       var to = Int(from)
       while not is_queued[to] and spare(ledger, held, to) > 0 {
+        invariant budget.has_spent(old budget, ledger.moves() - (old ledger).moves())
         invariant every node, place in ledger.census.places {
           is_queued[node] or place.moving <= held[node] + Int(node == to)
         }
@@ -90,6 +98,7 @@ internal inline fn in_batches(edit ledger: Ledger, held: [Int], edit budget: Bud
     spec first = at
     ledger.send(from, count)
     budget.spend(count)
+    if count < waiting { return }
 
     // A small batch at a large hub uses only a few of its exits.
     exits = ledger.network.exits(from)
@@ -141,6 +150,7 @@ internal fn in_one_leap(
 ) -> Leap {
   require held.size == ledger.network.node_count()
   claim ledger.has_same_releases(old ledger) and ledger.follows(old ledger)
+  claim budget.has_spent(old budget, ledger.moves() - (old ledger).moves())
   claim if result == :made { ledger.has_stopped(held) } else { identical(ledger, old ledger) }
 
   is_end =

@@ -33,6 +33,17 @@ pub fn paces_agree(start: Router, pace: Pace) -> ProofOnly<Bool> {
   proof_only(agree(singly, other))
 }
 
+// Nor does it matter if a run is stopped at a limit on the way, and carried on at any pace.
+pub fn pieces_agree(start: Router, limit: Int, first: Pace, second: Pace) -> ProofOnly<Bool> {
+  claim if succeeds { result }
+
+  var whole = copy start, pieces = copy start
+  whole.run(:singly)
+  if not pieces.run_for(limit, first).is_finished { pieces.run(second) }
+  proof finished_routers_agree(whole, pieces)
+  proof_only(agree(whole, pieces))
+}
+
 // Whether two routers stood alike when they were built or last changed, and have had as many tokens
 // released at each node.
 pub spec fn have_same_start(a: Router, b: Router) -> Bool {

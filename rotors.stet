@@ -254,6 +254,22 @@ pub fn Router.run(edit self, pace: Pace = :in_batches) fails MoveError {
 // them, and leaves the tokens where they've got to. A move is one token going along one link.
 pub fn Router.run_for(edit self, limit: Int, pace: Pace = :in_batches) -> Progress
     fails MoveError | BadLimit {
+  claim @ledger.has_same_releases(old @ledger)
+  claim (fails BadLimit { .. }) == not 0 <= limit <= max_count
+  claim if fails BadLimit { .. } {
+    identical(self, old self)
+  } else {
+    made = @ledger.moves() - (old @ledger).moves()
+    0 <= made <= limit
+      and if succeeds { result.moves == made } else { @ledger.meets_limit_within(limit - made) }
+  }
+
+  claim if succeeds and result.is_finished { @has_finished() }
+  claim if succeeds and not result.is_finished { result.moves == limit and @moving() > 0 }
+  claim if pace != :in_one_leap or not old @knows_fill_order {
+    @knows_fill_order == old @knows_fill_order
+  }
+
   if not 0 <= limit <= max_count { fail BadLimit { limit } }
 
   var budget = Budget.new(limit)
@@ -318,6 +334,14 @@ pub fn Router.change(edit self, list: [Change]) fails ChangeError {
 
 // Makes a run's moves until the budget is spent, and returns whether it has made them all.
 inline fn Router.move_all(edit self, pace: Pace, edit budget: Budget) -> Bool fails MoveError {
+  claim @ledger.has_same_releases(old @ledger)
+  claim budget.has_spent(old budget, @ledger.moves() - (old @ledger).moves())
+  claim if succeeds {
+    if result { @has_finished() } else { budget.is_spent() and @moving() > 0 }
+  }
+
+  claim if fails { @ledger.meets_limit_within(budget.left) }
+
   // Tokens wait where they enter a pocket until all have come. Which of them get its room then
   // doesn't depend on the order in which they came.
   if not @move_all_but(@pockets.hold_all(), pace, edit budget) { return false }
@@ -335,7 +359,12 @@ inline fn Router.move_all_but(edit self, held: [Int], pace: Pace, edit budget: B
     fails MoveError {
   proved require held.size == @network().node_count() and every count in held { count >= 0 }
   claim @ledger.has_same_releases(old @ledger) and identical(@pockets, old @pockets)
-  claim if succeeds { @ledger.has_stopped(held) } else { @ledger.has_met_limit() }
+  claim budget.has_spent(old budget, @ledger.moves() - (old @ledger).moves())
+  claim if succeeds {
+    result == @ledger.has_stopped(held) and (result or budget.is_spent())
+  }
+
+  claim if fails { @ledger.meets_limit_within(budget.left) }
 
   if moves.are_done(@ledger, held) { return true }
 
