@@ -225,7 +225,6 @@ internal fn Ledger.leap(edit self, counts: [Int], ranks: [u32]) {
   for from, count in counts {
     invariant departures.size == counts.size and rotors.size == counts.size
     invariant incoming.size == counts.size and incoming.sum() == counts[..from].sum()
-    invariant departures.sum() == @departures.sum() + counts[..from].sum()
     invariant every node, gone in departures {
       gone == @departures[node] + if node < from { counts[node] } else { 0 }
     }
