@@ -1,7 +1,10 @@
 # Notes
 
 ## Open questions about the spec
-None.
+- Should a run that's cut short in an overfilled pocket, and then carried on, leave just what one
+  unbroken run would? For now it needn't. As many tokens settle and are trapped, but where the trapped
+  ones stand, and the traffic and rotors in that pocket, can depend on the stop and on the pace. To be
+  the same, a router would have to remember which tokens had been given the room.
 
 ## Rules that must always hold
 1. No token is lost or made up: settled, absorbed and moving tokens add up to those released.

@@ -54,6 +54,37 @@ fn main() {
 
 The demo draws a larger cluster in cluster.bmp: `stet build demo/main.stet -o tmp/demo && tmp/demo`.
 
+## Stopping a run
+`run_for(limit, pace)` is a run that makes at most `limit` moves. A move is one token going along one
+link, so a batch of 1,000 is 1,000 moves, and those that a leap skips count too. If the run can end
+within its limit, it does just what `run` does. Otherwise it makes exactly that many moves, and you can
+read the router, change it, or run again to carry on.
+
+```stet
+import local/rotors { Router }
+import local/rotors/lattice { Cell, Lattice }
+
+fn main() {
+  grid = Lattice.new(21, 21)
+  var router = Router.new(grid.network(_ => Cell {}))
+  router.release(grid.center(), 250)
+  loop {
+    progress = router.run_for(4000)
+    Console.print("{progress.moves} moves: {router.settled()} settled, {router.moving()} moving")
+    if progress.is_finished { break }
+  }
+}
+```
+```text
+4000 moves: 125 settled, 125 moving
+4000 moves: 218 settled, 32 moving
+1899 moves: 250 settled, 0 moving
+```
+
+It has finished if a further run would have no move to make, even when it used its whole limit. A leap
+that's cut short goes in batches. Every call also looks over the whole network, which for a million
+nodes takes about 5 ms, or 50 ms for a leap.
+
 ## Changing the network
 `change` takes a list of changes between any two calls, and keeps every token, rotor and count.
 
@@ -130,6 +161,7 @@ o o o o o o o o o o o o|o o . . . . . . .
 | `step(node)`, `send(node, count)` | Moves one token, or a batch, along one link. |
 | `launch(node)` | Releases one token, moves it to the end, and says how and where it ended. |
 | `run(pace)` | Moves every token until it rests or is trapped. |
+| `run_for(limit, pace)` | The same, but it stops after `limit` moves. It returns a `Progress`, with `moves` and `is_finished`. |
 | `change(list)` | Closes and reopens links, adds exits and sets roles. |
 | `network().exits(node)`, `network().role(node)` | A node's present exits, closed ones included, and its role. |
 | `is_open(node, exit)` | Whether the exit at that position is open. |
@@ -141,7 +173,7 @@ o o o o o o o o o o o o|o o . . . . . . .
 | `fill_order()` | The full places, in the order in which they filled. |
 | `trapped()` | Where there are tokens that can't reach a resting place as the network now stands, and how many. |
 
-`run` has three paces. When it succeeds, they differ only in speed and in the fill order. These times
+A run has three paces. When it finishes, they differ only in speed and in the fill order. These times
 are for one core.
 
 | Pace | A cluster of 100,000 | A cluster of a million | 10^12 tokens off a 101 by 101 grid | Fill order |
@@ -161,9 +193,13 @@ directions. On other networks it may run in batches, but don't count on a fill o
 ## Limits
 - At most 10^18 tokens can be released, or can leave one node, in a router's whole life. A call fails
   before it passes that.
-- A run has no time limit, and a network that keeps sending tokens back can take very many moves.
+- A network that keeps sending tokens back can take very many moves. `run` and `launch` have no limit
+  on those, so use `run_for` if you can't wait.
+- Its limit is from 0 to 10^18 moves, and any other is refused with `BadLimit`. Which moves it makes
+  when it's cut short depends on the pace, and stopping can alter the order in which places fill.
 - Launches and a run can leave different traffic and rotors in an overfilled pocket, which is a group
-  of nodes with no way out, no sink and too little room for the tokens that come to it.
+  of nodes with no way out, no sink and too little room for the tokens that come to it. So can a run
+  that's cut short there and carried on, since the room is shared out afresh.
 - A token that's trapped by places that have filled may take as long to stop as it would have taken
   to settle there.
 
@@ -196,12 +232,22 @@ Trapped tokens
   That token has settled, been absorbed or is trapped, as and where the outcome says. A launch fails
   only on a node that doesn't exist, or at one of the limits of 10^18.
 
+Runs with a limit
+- `run_for` never makes more moves than its limit, even if it fails, and the number that it reports is
+  just what it added to the nodes' departures.
+- If it says that it has finished, only trapped tokens are moving. If it says that it hasn't, it has
+  used its whole limit and some token is moving.
+- It refuses just the limits below 0 or above 10^18, and then changes nothing. Otherwise it fails only
+  if some node would pass 10^18 departures by sending as many of its moving tokens as the limit still
+  allows.
+
 The order of moves (proved.stet)
 - Take two routers that were built with the same network, or are copies of one router, and have since
   had the same releases and no change. Once every token is resting or trapped, they have the same
   totals, and as many tokens resting at each node.
 - If no token is trapped, all of their counts, traffic and rotors are identical. Otherwise that's
   proved for the nodes from which a token could still come to rest.
+- Both hold even if runs were cut short on the way.
 
 The fill order
 - It has each full place once, and nothing else.
@@ -216,7 +262,8 @@ Networks and lattices
   `cell_at` functions that this package's own programs pass. Others are only tested.
 
 Apart from those on `release`, `step` and `send`, the proofs are about calls that return. They don't
-show that a `run` or a `launch` ends, or that it, a `change` or reading a rotor or traffic never panics.
+show that a run, limited or not, or a `launch` ends, or that it, a `change` or reading a rotor or
+traffic never panics.
 
 ## What's checked on every call
 A leap's answer is checked, and it would panic if it sent tokens that a node doesn't have, passed
@@ -224,7 +271,7 @@ tokens round a cycle or stopped short. What's proved is that an answer which pas
 the rules above.
 
 ## What's only tested
-The first six are compared with a slow, plain model (tests/model.tests), on generated networks and
+The first eight are compared with a slow, plain model (tests/model.tests), on generated networks and
 series of calls.
 - A `run` and a `launch` end, even when tokens are trapped.
 - They move no token from a node that has no open path to a sink, or to a place with room above 0,
@@ -234,7 +281,13 @@ series of calls.
 - The order of the places that fill during one `send` or `run`.
 - A leap finds an answer that passes its checks.
 - The reason that's given for refusing a change.
-- Routers that are run at different paces between the same changes have the same counts throughout.
+- A run that can end within its limit does just what `run` does, and any other makes only moves that
+  `run` would have made.
+- It says that it has finished just when a further run would have no move to make.
+- Routers that are run to the end at different paces between the same changes have the same counts
+  throughout.
+- A limited run takes no longer for a larger batch, a leap that fits its limit is still a leap, and one
+  that doesn't comes back without planning all of its moves.
 - A leap is taken on the common lattices, with walls too, and a `run` or a `launch` doesn't overflow.
 - A lattice builds a network from valid cells, and its common exit sequences, `center` and `outside`
   are right.

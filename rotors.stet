@@ -44,7 +44,7 @@ MoveError is Shown {
   }
 }
 
-// How `run` moves tokens. If it succeeds, the choice affects only its speed and the fill order.
+// How a run moves tokens. If it finishes, the choice affects only its speed and the fill order.
 pub type Pace =
   // One token at a time. Those that come to a pocket, which is a group of nodes with no way out and
   // no sink, wait there until all have come. `launch` takes each token all the way instead.
@@ -53,7 +53,7 @@ pub type Pace =
   | in_batches
   // Works out how it all ends, without the moves in between, and so without a fill order. It's by
   // far the fastest when tokens cover much of a large lattice. On a network with one-way links, it
-  // may run in batches instead.
+  // may run in batches instead, as it does when it's cut short by a limit.
   | in_one_leap
 
 // What a run with a limit did. It has finished if a further run would have no move to make.
