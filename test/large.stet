@@ -206,7 +206,7 @@ fn moves_made(router: Router) -> Int {
   List.filled_by(router.network().node_count(), node => router.departures(node)).sum()
 }
 
-// With no limit, draining this grid would take minutes in one leap, and far longer at other paces.
+// With no limit, just planning a leap on this grid would take about 40 seconds.
 fn cut_short(pace: Pace) {
   grid = Lattice.new(1000, 1000)
   var router = Router.new(grid.network(_ => Cell {}))
