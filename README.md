@@ -246,24 +246,30 @@ The order of moves (proved.stet)
   had the same releases and no change. Once every token is resting or trapped, they have the same
   totals, and as many tokens resting at each node.
 - If no token is trapped, all of their counts, traffic and rotors are identical. Otherwise that's
-  proved for the nodes from which a token could still come to rest.
+  proved only at the nodes from which a token could still come to rest, and there may be none. In an
+  overfilled pocket they really can differ (see Limits).
 - Both hold even if runs were cut short on the way.
 
 The fill order
 - It has each full place once, and nothing else.
-- A place that a later release or move fills is listed later. Only a run `:in_one_leap` can lose the order.
+- A place that fills later is listed later. That's proved from one call to the next, and the order
+  within one `send` or run is only tested.
+- Only a run `:in_one_leap` can lose the order.
 
 Networks and lattices
 - `Network.new` refuses just the networks that are invalid or too large, and keeps the exits, roles
   and rotors that it was given.
 - `Lattice.new` refuses just the bad sizes, and `node` and `point` undo each other.
 - In a network that a lattice builds, each point has its cell's role and rotor, and each step leads
-  to the point that it names, or off the edge to where that kind of edge says. The proof covers the
-  `cell_at` functions that this package's own programs pass. Others are only tested.
+  to the point that it names, or off the edge to where that kind of edge says. That's proved for the
+  functions that this package's own programs pass to `network`, and only tested for others.
 
 Apart from those on `release`, `step` and `send`, the proofs are about calls that return. They don't
-show that a run, limited or not, or a `launch` ends, or that it, a `change` or reading a rotor or
-traffic never panics.
+show that:
+- A `run`, a `run_for` or a `launch` ends.
+- Those calls, a `change`, or reading a rotor or traffic never panic.
+- Calling `run_for` again and again ever finishes. In an overfilled pocket it can take vastly more
+  moves than one `run` does, which is a bug that REVIEWS.md describes.
 
 ## What's checked on every call
 A leap's answer is checked, and it would panic if it sent tokens that a node doesn't have, passed
@@ -277,12 +283,12 @@ series of calls.
 - They move no token from a node that has no open path to a sink, or to a place with room above 0,
   full or not.
 - Where trapped tokens are left, and the traffic and rotors at the nodes from which none can rest.
-  They're the same at every pace.
+  They're the same at every pace, unless a run was cut short.
 - The order of the places that fill during one `send` or `run`.
 - A leap finds an answer that passes its checks.
 - The reason that's given for refusing a change.
 - A run that can end within its limit does just what `run` does, and any other makes only moves that
-  `run` would have made.
+  `run` would have made in place of that one call.
 - It says that it has finished just when a further run would have no move to make.
 - Routers that are run to the end at different paces between the same changes have the same counts
   throughout.
