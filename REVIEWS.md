@@ -60,3 +60,69 @@ README.md or NOTES.md names each of these. I tried them, and they could hurt a u
 - Leaps on overfilled lattices of one, two and three dimensions that bounce or wrap, with up to 10^18
   tokens. A limit of just the moves needed gave the same router in about the same time.
 - README.md's four examples, the demo's argument, a network with no nodes, and a run that fails at 10^18.
+
+## 2027-01-09, a second review, at 4f080b2
+Two more bugs were found. In both, a run takes minutes where a second or less would do. No wrong answer
+was found. This machine takes about three times as long as README.md's table says.
+
+### Bug: a leap is no faster than batches when the tokens are thinly spread
+README.md says that a leap needs only links that go both ways, and the comment on `Pace` calls it "by
+far the fastest when tokens cover much of a large lattice". The ticket says that a leap that ends within
+its limit "must still leap". But with just a few moving tokens on each cell, it's about as slow as
+batches, and it still loses the fill order.
+
+```stet
+grid = Lattice.new(300, 300)
+var router = Router.new(grid.network(_ => Cell {}))
+for node in 0..grid.point_count() { router.release(node, 6) }
+router.run(:in_one_leap)
+```
+
+This should take about a second, since it takes 1 s with 7 tokens on each cell, and 2.3 s with a million.
+It took 250 s. With 2 on each cell, it took 62 s.
+
+It also happens to someone who looks at a cluster as it grows, as the ticket wants to, and then leaps to
+the end. These are on `Lattice.new(365, 365)`, with `Cell {}`:
+
+| Before the leap | Moves left | The leap |
+|-|-|-|
+| Release 100,000 at the center | 1.6 × 10^9 | 1.1 s |
+| The same, and then `run_for(300_000_000)` | 1.3 × 10^9 | 47 s, where batches take 38 s |
+| Release 8 on each of the middle 200 by 200 cells | 8.0 × 10^9 | 1.7 s |
+| Release 3 on each of them | 1.5 × 10^9 | 92 s |
+
+`run_for(max_count, :in_one_leap)` is as slow: 56 s on the second row. A cluster of 300,000 leaps in 7 s,
+but after `run_for(3_000_000_000)` it hadn't finished in 7 minutes, when I stopped it.
+
+### Bug: a run takes quadratic time when tokens flow toward lower node numbers
+```stet
+path = Lattice.new(100_000)
+var router = Router.new(path.network(_ => Cell { steps: [lattice.west], role: :pass }))
+for node in 0..path.point_count() { router.release(node, 2) }
+router.run()
+```
+
+This should take milliseconds. Its mirror image, with `lattice.east`, makes the same 10,000,100,000 moves
+in 4 ms, and no token is ever sent back. It took 165 s, and about as long with `:in_one_leap`. Twice the
+length takes four times as long, so a million nodes would take hours.
+
+A 1,000 by 1,000 grid with 100 tokens on each cell does the same. It drains by `[south, east]` in 48 ms,
+and by `[north, west]` in 39 s. NOTES.md gives the order in which batches are served, but nothing warns
+that the way that nodes are numbered can cost this much.
+
+### A known gap, for the owner to decide
+- **In batches, one token can use a run's whole limit while a batch waits.** The ticket leaves open which
+  moves are made, and NOTES.md says that a lone token is followed. Take the ticket's case 5, and add a
+  node 65 that passes to the sink, with 10^15 tokens on it. `run_for(1_000_000_000)` took 10 s, and moved
+  none of those, though one batch would absorb them all.
+
+### What else was tried, and found right
+- 40,000 random networks, for up to three rounds each, with changes and runs cut short in between, and
+  with up to 10^17 tokens in a release. Half were two-way groups with one-way links from one to the others.
+  Half were lattices with every kind of edge, long and shuffled steps, and dead ends. Leaps and batches
+  agreed, also on which runs fail, and so did single moves where there were under 100,000. A leap with
+  just enough moves gave the same router. Where no token was trapped, so did a run in pieces at mixed paces.
+- The time of a leap from one source on a line, on triangular and cubic lattices, with random rotors,
+  on a cluster that's grown in four parts, and on two cliques that are joined by one link.
+- The time of a change after every node of a million has been changed, and adding the package to another
+  program with `stet add`.
