@@ -17,6 +17,7 @@ fn main() {
   change_hub()
   for pace in Pace.all { cut_short(pace) }
   leap_within_limit()
+  for pace in Pace.all { overfill_in_pieces(pace) }
 }
 
 fn ensure(holds: Bool, rule: Str) {
@@ -236,4 +237,22 @@ fn leap_within_limit() {
   ensure(Clock.monotonic() - before < leaping * 5 + 2s, "a leap that just fits is still a leap")
   ensure(progress == Progress { moves: needed, is_finished: true }, "it counts what it skips")
   ensure(router == unlimited, "it ends as it does with no limit")
+}
+
+fn overfill_in_pieces(pace: Pace) {
+  count = 1_000_000_000_000
+  grid = Lattice.new(101, 101, edge: :bounce)
+  var router = Router.new(grid.network(_ => Cell {}))
+  router.release(0, count)
+  for _ in 0..917 {
+    ensure(not router.run_for(100_000, pace).is_finished, "917 runs are too few")
+  }
+
+  progress = router.run_for(100_000, pace)
+  ensure(progress == Progress { moves: 74_586, is_finished: true }, "stopping adds no moves")
+  ensure(
+    router.trapped() == [Trapped { node: 0, count: count - 101 * 101 }],
+    "the tokens that don't fit stay where they were released",
+  )
+  read_results(router)
 }

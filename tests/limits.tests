@@ -153,3 +153,60 @@ test "a leap that ends far sooner than its estimate answers as it does with no l
   expect router.run_for(100, :in_one_leap) == finished(100) and router == unlimited
   expect router.fill_order() fails rotors.OrderSkipped {}
 }
+
+// Three nodes in a one-way ring. The tokens are at node 0, and the only room is at node 2.
+fn ring(room: Int, count: Int) -> Router {
+  var router = Router.new(Network.new([
+    Node { exits: [1] },
+    Node { exits: [2] },
+    Node { exits: [0], role: :settle(room) },
+  ]))
+
+  router.release(0, count)
+  router
+}
+
+fn arrivals(router: Router) -> List<Int> { [0, 1, 2].map(node => router.arrivals(node)) }
+
+test "a run that's carried on in an overfilled pocket leaves the same tokens trapped" {
+  var router = ring(2, 3)
+  expect router.run_for(2, each(Pace.all)) == cut_short(2)
+  expect router.release(9) fails rotors.MoveError.no_such_node(9)
+  expect router.run_for(100, each(Pace.all)) == finished(2)
+  expect arrivals(router) == [3, 2, 2] and router.trapped() == [Trapped { node: 0, count: 1 }]
+}
+
+test "after a change, a pocket's room is shared out afresh" {
+  var router = ring(2, 3)
+  expect router.run_for(2, each(Pace.all)) == cut_short(2)
+  router.change([:set_role(2, :settle(3))])
+  expect router.run_for(100, each(Pace.all)) == finished(4)
+  expect arrivals(router) == [3, 3, 3] and router.settled() == 3
+}
+
+test "the tokens that don't fit in a pocket add no moves to a run that's carried on" {
+  var router = ring(1, 10.pow(12))
+  expect router.run_for(1, each(Pace.all)) == cut_short(1)
+  expect router.run_for(1, each(Pace.all)) == finished(1)
+  expect router.settled() == 1
+  expect router.trapped() == [Trapped { node: 0, count: 999_999_999_999 }]
+}
+
+test "an overfilled lattice ends alike, however often its run is stopped" {
+  grid = Lattice.new(21, 21, edge: :bounce)
+  var often = Router.new(grid.network(_ => Cell {}))
+  often.release(grid.center(), 500)
+  var once = copy often
+  (first, second) = (each(Pace.all), each(Pace.all))
+  for _ in 0..7 {
+    for pace in [first, second] { expect often.run_for(4000, pace) == cut_short(4000) }
+  }
+
+  expect often.run_for(4000, first) == finished(1444)
+  expect often.settled() == 441 and often.trapped() == [Trapped { node: grid.center(), count: 59 }]
+
+  expect once.run_for(4000, first) == cut_short(4000)
+  once.run(second)
+  expect once.trapped() == often.trapped()
+  for node in 0..441 { expect once.arrivals(node) == often.arrivals(node) }
+}
