@@ -4,7 +4,7 @@
 // moves. These are drawn so that both are common.
 
 import random { Rng }
-import rotors { Change, Network, Node, Pace, Progress, Role, Router }
+import rotors { Change, Network, Node, Pace, Progress, Role, Router, max_count }
 import ./model { Model }
 
 type Call = release | step | send | launch | run | run_for | change
@@ -211,6 +211,56 @@ test "given the same calls and changes, every pace gives the same counts" (seed:
       for at in 0..nodes.size {
         expect routers.all(router => counts_at(router, at) == counts_at(routers[0], at))
       }
+    }
+  }
+}
+
+fn counts(router: Router) -> List<List<Int>> {
+  List.filled_by(router.network().node_count(), at => counts_at(router, at))
+}
+
+// Makes one call that's refused, that only reads, or that has nothing to release, move or change.
+fn do_nothing(edit rng: Rng, edit router: Router) {
+  size = router.network().node_count()
+  at = rng.below(size)
+  match rng.below(9) {
+    0 => expect router.release(at, -1) fails :negative_count(-1)
+    1 => expect router.launch(size) fails :no_such_node(size)
+    2 => expect router.step(size) fails :no_such_node(size)
+    3 => expect router.send(at, max_count) fails :too_few_tokens(at)
+    4 => expect refusal(edit router, [:set_role(at, :absorb), :add_exit(at, size)]) is not none
+    5 => expect router.run_for(-1) fails rotors.BadLimit { .. }
+    6 => _ = router.trapped()
+    7 => router = copy router
+    else => {
+      router.release(at, 0)
+      router.send(at, 0)
+      router.change([])
+    }
+  }
+}
+
+test "a run that's only stopped and carried on ends just as an unbroken one does" (seed: u64) {
+  var rng = random.new(seed)
+  for shape in Shape.all {
+    nodes = draw_nodes(edit rng, shape)
+    var router = Router.new(Network.new(nodes))
+    for _ in 0..6 {
+      _ = refusal(edit router, draw_changes(edit rng, nodes, shape))
+      for _ in 0..3 { router.release(rng.below(nodes.size), rng.below(12)) }
+
+      var unbroken = copy router
+      var left = unbroken.run_for(max_count).moves
+      for _ in 0..rng.below(12) {
+        limit = rng.below(draw(edit rng, [3, left + 2]))
+        progress = router.run_for(limit, draw(edit rng, Pace.all))
+        expect progress == Progress { moves: min(limit, left), is_finished: limit >= left }
+        left -= progress.moves
+        do_nothing(edit rng, edit router)
+      }
+
+      router.run(draw(edit rng, Pace.all))
+      expect counts(router) == counts(unbroken) and router.trapped() == unbroken.trapped()
     }
   }
 }
