@@ -1,10 +1,9 @@
 # Notes
 
 ## Open questions about the spec
-- Should a run that's cut short in an overfilled pocket, and then carried on, leave just what one
-  unbroken run would? For now it needn't. As many tokens settle and are trapped, but where the trapped
-  ones stand, and the traffic and rotors in that pocket, can depend on the stop and on the pace. To be
-  the same, a router would have to remember which tokens had been given the room.
+- Should a release or a batch of 0 tokens, or an empty list of changes, make the next run share out a
+  pocket's room afresh? For now they don't, since they do nothing, and a loop that made one at every
+  stop might otherwise never finish.
 
 ## Rules that must always hold
 1. No token is lost or made up: settled, absorbed and moving tokens add up to those released.
@@ -23,6 +22,8 @@
 9. A run never makes more moves than its limit, and the number that it reports is just what it added
    to the nodes' departures.
 10. A run that says it has finished leaves only trapped tokens moving.
+11. A run that's only stopped and carried on ends just as an unbroken one does, in as many moves,
+    apart from the fill order.
 
 ## Other rules
 Moving
@@ -45,8 +46,8 @@ Runs with a limit
   still on its way to a pocket.
 - It fails at a count's limit of 10^18 only if the moves that it still has would pass that. It then
   keeps the moves that it has made, and doesn't report them.
-- A router remembers nothing of a run that was cut short. The next one starts from where the tokens
-  stand, as it does after moves by hand, and shares out a pocket's room afresh.
+- A run that fails at a count's limit counts as stopped, so the next one keeps its shares of a pocket's
+  room too.
 - A leap that's cut short goes in batches. It may first have leapt over the moves outside pockets, and
   lost the fill order.
 

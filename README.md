@@ -81,6 +81,10 @@ fn main() {
 1899 moves: 250 settled, 0 moving
 ```
 
+A run that's only stopped and carried on ends just as an unbroken one does, in as many moves, apart from
+the fill order. That holds at any mix of paces, and reading the router, copying it or making a call
+that's refused makes no difference.
+
 It has finished if a further run would have no move to make, even when it used its whole limit. A leap
 that's cut short goes in batches. Every call also looks over the whole network, which for a million
 nodes takes about 5 ms, or 50 ms for a leap.
@@ -198,8 +202,11 @@ directions. On other networks it may run in batches, but don't count on a fill o
 - Its limit is from 0 to 10^18 moves, and any other is refused with `BadLimit`. Which moves it makes
   when it's cut short depends on the pace, and stopping can alter the order in which places fill.
 - Launches and a run can leave different traffic and rotors in an overfilled pocket, which is a group
-  of nodes with no way out, no sink and too little room for the tokens that come to it. So can a run
-  that's cut short there and carried on, since the room is shared out afresh.
+  of nodes with no way out, no sink and too little room for the tokens that come to it.
+- A run that's stopped in an overfilled pocket remembers which tokens were given its room. After a
+  release, a launch, a move by hand or a change, anywhere in the network, the next run shares out the
+  room afresh. It can then leave other traffic, rotors and trapped tokens there, and if that happens at
+  every stop, the runs can take vastly more moves in all.
 - A token that's trapped by places that have filled may take as long to stop as it would have taken
   to settle there.
 
@@ -268,8 +275,7 @@ Apart from those on `release`, `step` and `send`, the proofs are about calls tha
 show that:
 - A `run`, a `run_for` or a `launch` ends.
 - Those calls, a `change`, or reading a rotor or traffic never panic.
-- Calling `run_for` again and again ever finishes. In an overfilled pocket it can take vastly more
-  moves than one `run` does, which is a bug that REVIEWS.md describes.
+- Calling `run_for` again and again ever finishes.
 
 ## What's checked on every call
 A leap's answer is checked, and it would panic if it sent tokens that a node doesn't have, passed
@@ -290,6 +296,8 @@ series of calls.
 - A run that can end within its limit does just what `run` does, and any other makes only moves that
   `run` would have made in place of that one call.
 - It says that it has finished just when a further run would have no move to make.
+- A run that's only stopped and carried on makes as many moves as an unbroken one, and ends alike even
+  where tokens are trapped.
 - Routers that are run to the end at different paces between the same changes have the same counts
   throughout.
 - A limited run takes no longer for a larger batch, a leap that fits its limit is still a leap, and one

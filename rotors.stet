@@ -95,8 +95,14 @@ pub type Router {
   internal readonly wiring: Wiring,
   pockets: Pockets,
   knows_fill_order: Bool = true,
+
+  // If a run has stopped inside the pockets, the tokens that it was holding back at each node.
+  // Where tokens now stand doesn't show which were given room, so the next run needs this to carry
+  // on.
+  surplus: List<Int>? = none,
 }
   claim @pockets.fit(@ledger.network, @ledger.census.places) and @wiring.fits(@ledger)
+  claim if @surplus is some(surplus) { @pockets.holds_only_surplus(@ledger.census.places, surplus) }
 
   // Until the network is changed, no token that has come to rest moves again, and a place that
   // fills later is listed later.
@@ -137,6 +143,7 @@ pub fn Router.release(edit self, source: Int, count: Int = 1) fails MoveError {
   if not @network().has(source) { fail :no_such_node(source) }
   if count < 0 { fail :negative_count(count) }
   if count > max_count - @released() { fail :count_too_large }
+  if count > 0 { @surplus = none }
   @ledger.release(source, count)
 }
 
@@ -159,6 +166,7 @@ pub fn Router.step(edit self, from: Int) -> Int fails MoveError {
   }
 
   @check_send(from, 1)
+  @surplus = none
   proof @wiring.one_more_token(@ledger.network, from, @ledger.earlier[from], @ledger.recent()[from])
   @ledger.step(from)
 }
@@ -172,7 +180,10 @@ pub fn Router.send(edit self, from: Int, count: Int) fails MoveError {
   claim never panics
 
   @check_send(from, count)
-  if count > 0 { @ledger.send(from, count) }
+  if count == 0 { return }
+
+  @surplus = none
+  @ledger.send(from, count)
 }
 
 // Releases one token, and moves it until it rests or is trapped. It may go on past the first node
@@ -252,6 +263,8 @@ pub fn Router.run(edit self, pace: Pace = :in_batches) fails MoveError {
 
 // Does what `run` does, if that takes at most `limit` moves. Otherwise it makes just that many of
 // them, and leaves the tokens where they've got to. A move is one token going along one link.
+// Runs that carry on from there end as an unbroken one would, unless tokens are released or moved
+// by hand, or the network is changed, in between.
 pub fn Router.run_for(edit self, limit: Int, pace: Pace = :in_batches) -> Progress
     fails MoveError | BadLimit {
   claim @ledger.has_same_releases(old @ledger)
@@ -326,7 +339,10 @@ pub fn Router.change(edit self, list: [Change]) fails ChangeError {
     }
   }
 
+  if list.is_empty() { return }
+
   (next_ledger, next_wiring) = changes.carry_out(list, @ledger, @wiring)
+  @surplus = none
   @pockets = Pockets.new(next_ledger.network)
   @ledger = next_ledger
   @wiring = next_wiring
@@ -342,15 +358,27 @@ inline fn Router.move_all(edit self, pace: Pace, edit budget: Budget) -> Bool fa
 
   claim if fails { @ledger.meets_limit_within(budget.left) }
 
-  // Tokens wait where they enter a pocket until all have come. Which of them get its room then
-  // doesn't depend on the order in which they came.
-  if not @move_all_but(@pockets.hold_all(), pace, edit budget) { return false }
+  surplus = @surplus.take() else {
+    // Tokens wait where they enter a pocket until all have come. Which of them get its room then
+    // doesn't depend on the order in which they came.
+    if not @move_all_but(@pockets.hold_all(), pace, edit budget) { return false }
+    @pockets.hold_surplus(@ledger.census.places)
+  }
 
   spec gathered = @ledger
-  surplus = @pockets.hold_surplus(@ledger.census.places)
-  if not @move_all_but(surplus, pace, edit budget) { return false }
+  is_finished = @move_all_but(surplus, pace, edit budget) catch error {
+    proof @pockets.stays_surplus(surplus, gathered, @ledger)
+    @surplus = surplus
+    fail error
+  }
 
-  proof @pockets.surplus_is_trapped(surplus, gathered, @ledger)
+  proof @pockets.stays_surplus(surplus, gathered, @ledger)
+  if not is_finished {
+    @surplus = surplus
+    return false
+  }
+
+  proof @pockets.surplus_is_trapped(surplus, @ledger)
   true
 }
 
@@ -358,6 +386,7 @@ inline fn Router.move_all(edit self, pace: Pace, edit budget: Budget) -> Bool fa
 inline fn Router.move_all_but(edit self, held: [Int], pace: Pace, edit budget: Budget) -> Bool
     fails MoveError {
   proved require held.size == @network().node_count() and every count in held { count >= 0 }
+  proved require @surplus is none
   claim @ledger.has_same_releases(old @ledger) and identical(@pockets, old @pockets)
   claim budget.has_spent(old budget, @ledger.moves() - (old @ledger).moves())
   claim if succeeds {

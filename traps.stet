@@ -187,7 +187,7 @@ internal spec fn Pockets.holds_only_surplus(self, places: [Place], held: [Int]) 
       or (count > 0
         and @pocket_of[node] is some(pocket)
         and @admitted_to(pocket, places, held, places.size)
-          == @room_in(pocket, places, places.size))
+          >= @room_in(pocket, places, places.size))
   }
 }
 

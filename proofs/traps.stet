@@ -3,29 +3,65 @@
 part of traps
 
 // Once all the other tokens have stopped, the ones that were held are trapped.
-internal proof fn Pockets.surplus_is_trapped(self, held: [Int], before: Ledger, after: Ledger) {
-  require @fit(before.network, before.census.places),
-    @holds_only_surplus(before.census.places, held)
-  require after.follows(before), after.has_stopped(held)
-  claim every node, place in after.census.places {
-    place.moving == 0 or not reach.can_rest(after.network, after.census.places, node)
+internal proof fn Pockets.surplus_is_trapped(self, held: [Int], ledger: Ledger) {
+  spec (network, places) = (ledger.network, ledger.census.places)
+
+  require @fit(network, places), @holds_only_surplus(places, held), ledger.has_stopped(held)
+
+  claim every node, place in places {
+    place.moving == 0 or not reach.can_rest(network, places, node)
   } by {
     if held[node] > 0 and @pocket_of[node] is some(pocket) {
-      @fills_up(pocket, held, before, after)
-      reach.none_rests_in_trap(after.network, after.census.places, @members(pocket))
+      @fills_up(pocket, held, ledger)
+      reach.none_rests_in_trap(network, places, @members(pocket))
     }
   }
 }
 
-// The tokens that were admitted to a pocket can't have left it, so they've taken all of its room.
-proof fn Pockets.fills_up(self, pocket: Int, held: [Int], before: Ledger, after: Ledger) {
+// There were enough tokens to fill a pocket, and none is still moving, so it has no room left.
+proof fn Pockets.fills_up(self, pocket: Int, held: [Int], ledger: Ledger) {
+  spec places = ledger.census.places
+  spec nodes = range_list(0, places.size)
+
+  require @fit(ledger.network, places), ledger.has_stopped(held)
+  require @admitted_to(pocket, places, held, places.size) >= @room_in(pocket, places, places.size)
+
+  claim reach.is_trap(ledger.network, places, @members(pocket))
+
+  prove @room_in(pocket, places, places.size) <= 0
+  prove every node in nodes { @room_at(pocket, places, node) >= 0 }
+  prove every node in nodes { @room_at(pocket, places, node) <= 0 } by {
+    sum_without(nodes, node, each => @room_at(pocket, places, each))
+  }
+}
+
+// Tokens that were too many for a pocket still are after any moves.
+internal proof fn Pockets.stays_surplus(self, held: [Int], before: Ledger, after: Ledger) {
   spec (was, now) = (before.census.places, after.census.places)
-  spec nodes = range_list(0, was.size)
 
-  require @fit(before.network, was), after.follows(before), after.has_stopped(held)
-  require @admitted_to(pocket, was, held, was.size) == @room_in(pocket, was, was.size)
+  require @fit(before.network, was), @holds_only_surplus(was, held), after.follows(before)
 
-  claim reach.is_trap(after.network, now, @members(pocket))
+  claim @holds_only_surplus(now, held)
+
+  prove every pocket in 0..@unfilled.size {
+    @excess(pocket, now, held) >= @excess(pocket, was, held)
+  } by {
+    @keeps_excess(pocket, held, before, after)
+  }
+}
+
+spec fn Pockets.excess(self, pocket: Int, places: [Place], held: [Int]) -> Int {
+  @admitted_to(pocket, places, held, places.size) - @room_in(pocket, places, places.size)
+}
+
+// The tokens that were admitted to a pocket can't leave it, so each is moving or has taken some
+// room.
+proof fn Pockets.keeps_excess(self, pocket: Int, held: [Int], before: Ledger, after: Ledger) {
+  spec (was, now) = (before.census.places, after.census.places)
+
+  require @fit(before.network, was), after.follows(before), held.size == was.size
+
+  claim @excess(pocket, now, held) >= @excess(pocket, was, held)
 
   spec group = @members(pocket)
   closed_groups.keeps_its_tokens(group, before, after)
@@ -35,11 +71,8 @@ proof fn Pockets.fills_up(self, pocket: Int, held: [Int], before: Ledger, after:
     node => closed_groups.gain(group, was, now, node),
     node => @room_at(pocket, was, node),
     node => @admitted_at(pocket, was, held, node),
+    node => @admitted_at(pocket, now, held, node),
   )
-  prove @room_in(pocket, now, was.size) <= 0
-  prove every node in nodes { @room_at(pocket, now, node) <= 0 } by {
-    sum_without(nodes, node, each => @room_at(pocket, now, each))
-  }
 }
 
 proof fn sums_compare(
@@ -48,13 +81,14 @@ proof fn sums_compare(
   b: fn(Int) -> Int,
   c: fn(Int) -> Int,
   d: fn(Int) -> Int,
+  e: fn(Int) -> Int,
 ) {
   spec nodes = range_list(0, count)
 
-  require every node in 0..count { a(node) + b(node) <= c(node) - d(node) }
+  require every node in 0..count { a(node) + b(node) <= c(node) - d(node) + e(node) }
   decreases count
 
-  claim nodes.sum(a) + nodes.sum(b) <= nodes.sum(c) - nodes.sum(d)
+  claim nodes.sum(a) + nodes.sum(b) <= nodes.sum(c) - nodes.sum(d) + nodes.sum(e)
 
-  if count > 0 { sums_compare(count - 1, a, b, c, d) }
+  if count > 0 { sums_compare(count - 1, a, b, c, d, e) }
 }

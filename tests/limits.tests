@@ -184,6 +184,21 @@ test "after a change, a pocket's room is shared out afresh" {
   expect arrivals(router) == [3, 3, 3] and router.settled() == 3
 }
 
+test "so it is after a release, a launch or a move by hand" {
+  // The three tokens that were given room are at node 1, and the one that wasn't is at node 0.
+  var router = ring(3, 4)
+  expect router.run_for(3, :in_batches) == cut_short(3)
+  match each(0..4) {
+    0 => router.release(2)
+    1 => _ = router.launch(2)
+    2 => _ = router.step(1)
+    else => router.send(1, 1)
+  }
+
+  router.run(each(Pace.all))
+  expect router.settled() == 3 and router.trapped().map(trap => trap.node) == [1]
+}
+
 test "the tokens that don't fit in a pocket add no moves to a run that's carried on" {
   var router = ring(1, 10.pow(12))
   expect router.run_for(1, each(Pace.all)) == cut_short(1)

@@ -13,6 +13,9 @@ pub data Model {
 
   // Each closed exit's node and position.
   closed: List<(Int, Int)> = [],
+
+  // The tokens at each node that got none of their pocket's room, in a run that's yet to finish.
+  held: List<Int>? = none,
 }
 
 pub fn Model.new(nodes: [Node]) -> Model {
@@ -21,11 +24,13 @@ pub fn Model.new(nodes: [Node]) -> Model {
 }
 
 pub fn Model.release(edit self, source: Int, count: Int) {
+  if count > 0 { @held = none }
   for _ in 0..count { _ = @arrive(source) }
 }
 
 // Walks a new token until it rests, or is in a pocket where it can't.
 pub fn Model.launch(edit self, source: Int) -> Outcome {
+  @held = none
   var at = source
   while not @arrive(at) {
     if @is_in_pocket(at) and not @can_rest(at) { return :trapped(at) }
@@ -41,15 +46,22 @@ pub fn Model.run_singly(edit self) {
     while @moving[start] > 0 and not is_in_pocket[start] { @walk(start, to => is_in_pocket[to]) }
   }
 
+  held = @held.take() else List.filled(@nodes.size, 0)
   for start in 0..@nodes.size {
-    while @moving[start] > 0 and @can_rest(start) { @walk(start, _ => false) }
+    while @moving[start] > held[start] and @can_rest(start) { @walk(start, _ => false) }
   }
 }
 
 pub fn Model.run_in_batches(edit self) {
+  @gather()
+  held = @held.take() else @surpluses()
+  @send_all_but(held, List.filled(@nodes.size, false))
+}
+
+// Moves the tokens that are outside pockets, in batches.
+fn Model.gather(edit self) {
   is_in_pocket = List.filled_by(@nodes.size, at => @is_in_pocket(at))
   @send_all_but(List.filled(@nodes.size, 0), is_in_pocket)
-  @send_all_but(List.filled_by(@nodes.size, at => @surplus(at)), List.filled(@nodes.size, false))
 }
 
 pub fn Model.departures(self, at: Int) -> Int {
@@ -58,12 +70,18 @@ pub fn Model.departures(self, at: Int) -> Int {
 
 pub fn Model.moves(self) -> Int { @traffic.values().sum() }
 
-// Moves single tokens until each node has its number of departures. It gets stuck if no series of
-// moves could have given those numbers.
+// Follows a run that was cut short, by moving single tokens until each node has its number of
+// departures. It gets stuck if no series of moves could have given those numbers.
 pub fn Model.catch_up(edit self, departures: [Int]) {
+  if @held is none {
+    var gathered = copy self
+    gathered.gather()
+    if gathered.moves() <= departures.sum() { @held = gathered.surpluses() }
+  }
+
   nodes = List.filled_by(@nodes.size, at => at)
   while nodes.find_where(at => @moving[at] > 0 and @departures(at) < departures[at]) is some(at) {
-    _ = @send(at, 1)
+    _ = @deliver(at, 1)
   }
 }
 
@@ -79,11 +97,13 @@ fn Model.send_all_but(edit self, held: [Int], is_stopped: [Bool]) {
       continue
     }
 
-    for to in @send(from, count) {
+    for to in @deliver(from, count) {
       if @moving[to] > held[to] and not is_stopped[to] { queue.push_unique(to) }
     }
   }
 }
+
+fn Model.surpluses(self) -> List<Int> { List.filled_by(@nodes.size, at => @surplus(at)) }
 
 // How many of the tokens at a node of a pocket are too many, once those at lower nodes have room.
 fn Model.surplus(self, at: Int) -> Int {
@@ -93,8 +113,14 @@ fn Model.surplus(self, at: Int) -> Int {
   (wanted - room).clamp(0, @moving[at])
 }
 
-// Delivers a batch an exit at a time, and returns where each of its tokens went.
+// Moves a batch by hand, and returns where each of its tokens went.
 pub fn Model.send(edit self, from: Int, count: Int) -> List<Int> {
+  if count > 0 { @held = none }
+  @deliver(from, count)
+}
+
+// A batch is delivered an exit at a time.
+fn Model.deliver(edit self, from: Int, count: Int) -> List<Int> {
   degree = @open_exits(from).size
   turns = List.filled_by(count, turn => (turn % degree, @leave(from)))
   targets = turns.sorted_by(((exit, _)) => exit).map(((_, to)) => to)
@@ -114,6 +140,7 @@ pub fn Model.change(edit self, changes: [Change]) -> ChangeError? {
 }
 
 fn Model.make(edit self, change: Change) fails Refusal {
+  @held = none
   match change {
     :close(from, to) => for exit in @link(from, to) { @closed.push_unique((from, exit)) }
     :reopen(from, to) => for exit in @link(from, to) {
