@@ -225,3 +225,31 @@ test "an overfilled lattice ends alike, however often its run is stopped" {
   expect once.trapped() == often.trapped()
   for node in 0..441 { expect once.arrivals(node) == often.arrivals(node) }
 }
+
+test "a run stops in the same place at every pace" {
+  sink = Node { role: :absorb }
+  var batched = Router.new(Network.new([Node { exits: [1] }, Node { exits: [2, 3] }, sink, sink]))
+  batched.release(0, 2)
+  var other = copy batched
+  pace = each(Pace.all)
+  expect batched.run_for(2) == cut_short(2) and other.run_for(2, pace) == cut_short(2)
+  expect arrivals(other) == arrivals(batched) and other.rotor(1) == batched.rotor(1)
+
+  other.change([:close(1, 2)])
+  other.run(pace)
+  expect other.resting_at(2) == 0 and other.resting_at(3) == 2
+}
+
+test "a run that fails at a count's limit stops in the same place at every pace" {
+  // Node 1 has all but one of its departures behind it.
+  var batched =
+    Router.new(Network.new([Node { exits: [1] }, Node { exits: [1, 2] }, Node { role: :absorb }]))
+
+  batched.release(1, max_count / 2)
+  _ = batched.run_for(max_count - 1)
+  batched.release(0, 5)
+  var other = copy batched
+  expect batched.run() fails rotors.MoveError.count_too_large
+  expect other.run(each(Pace.all)) fails rotors.MoveError.count_too_large
+  expect arrivals(other) == arrivals(batched)
+}
