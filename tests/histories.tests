@@ -219,6 +219,34 @@ fn counts(router: Router) -> List<List<Int>> {
   List.filled_by(router.network().node_count(), at => counts_at(router, at))
 }
 
+test "so it does when runs are cut short" (seed: u64) {
+  var rng = random.new(seed)
+  for shape in Shape.all {
+    nodes = draw_nodes(edit rng, shape)
+    var routers = Pace.all.map(_ => Router.new(Network.new(nodes)))
+    for _ in 0..12 {
+      changes = draw_changes(edit rng, nodes, shape)
+      (call, at) =
+        (draw(edit rng, [Call.release, :release, :launch, :change]), rng.below(nodes.size))
+      (count, limit) = (rng.below(30), rng.below(draw(edit rng, [5, 50, 500])))
+      var reports = List<Progress>()
+      for number, pace in Pace.all {
+        edit router = routers[number]
+        match call {
+          :release => router.release(at, count)
+          :launch => _ = router.launch(at)
+          else => _ = refusal(edit router, changes)
+        }
+
+        reports.push(router.run_for(limit, pace))
+      }
+
+      expect reports.all(progress => progress == reports[0])
+      expect routers.all(router => counts(router) == counts(routers[0]))
+    }
+  }
+}
+
 // Makes one call that's refused, that only reads, or that has nothing to release, move or change.
 fn do_nothing(edit rng: Rng, edit router: Router) {
   size = router.network().node_count()
