@@ -11,7 +11,7 @@
    traffic and rotors say so.
 3. Once all tokens have stopped, it makes no difference whether they moved singly or in batches.
    Given the same calls and changes, runs at every pace give the same counts, traffic and rotors,
-   so long as none is cut short by a limit on its moves, which leaves open which moves it makes.
+   even when they're cut short.
 4. A token that can't reach a resting place, by the open exits and the roles as they now stand, is
    reported as trapped. No other token is, and a run ends even so.
 5. No place holds more tokens than it has room for, and no token passes a place that has room.
@@ -32,8 +32,8 @@ Moving
 - A sink never uses its exits.
 - `traffic` adds up all of a node's exits that lead to the same node, and `exit_traffic` doesn't.
 - A token that bounces off a lattice's edge uses that exit's turn, and arrives at its own node again.
-- A `run` or a `launch` that fails at the limit of 10^18 keeps the moves that it has made, and those
-  can depend on the pace.
+- A `run` or a `launch` that fails at the limit of 10^18 keeps the moves that it has made. A run's
+  are then those of batches, as when it's cut short.
 - A network has at most 2^30 nodes and 2^30 exits, which is the graph library's limit. Closed exits
   count toward it.
 - A call that moves or releases tokens, or changes the network, fails on a node that doesn't exist.
@@ -48,8 +48,8 @@ Runs with a limit
   keeps the moves that it has made, and doesn't report them.
 - A run that fails at a count's limit counts as stopped, so the next one keeps its shares of a pocket's
   room too.
-- A leap that's cut short goes in batches. It may first have leapt over the moves outside pockets, and
-  lost the fill order.
+- A run that's cut short goes in batches, and has their fill order. It may first have made all of the
+  moves outside pockets at its own pace, and a leap may have lost the fill order there.
 
 Trapped tokens
 - A trapped token counts as moving, and is also reported as trapped.

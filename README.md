@@ -85,9 +85,12 @@ A run that's only stopped and carried on ends just as an unbroken one does, in a
 the fill order. That holds at any mix of paces, and reading the router, copying it or making a call
 that's refused makes no difference.
 
-It has finished if a further run would have no move to make, even when it used its whole limit. A leap
-that's cut short goes in batches. Every call also looks over the whole network, which for a million
-nodes takes about 5 ms, or 50 ms for a leap.
+It has finished if a further run would have no move to make, even when it used its whole limit.
+
+A run stops in the same place at every pace. Single moves or a leap are tried first, and if they can't
+get to the end, the moves are made in batches. So batches are the quickest pace for a run that you
+expect to be cut short. Every call also looks over the whole network, which for a million nodes takes
+about 5 ms in batches, 20 ms singly, or 50 ms for a leap.
 
 ## Changing the network
 `change` takes a list of changes between any two calls, and keeps every token, rotor and count.
@@ -177,8 +180,7 @@ o o o o o o o o o o o o|o o . . . . . . .
 | `fill_order()` | The full places, in the order in which they filled. |
 | `trapped()` | Where there are tokens that can't reach a resting place as the network now stands, and how many. |
 
-A run has three paces. When it finishes, they differ only in speed and in the fill order. These times
-are for one core.
+A run has three paces. They differ only in speed and in the fill order. These times are for one core.
 
 | Pace | A cluster of 100,000 | A cluster of a million | 10^12 tokens off a 101 by 101 grid | Fill order |
 |-|-|-|-|-|
@@ -199,8 +201,8 @@ directions. On other networks it may run in batches, but don't count on a fill o
   before it passes that.
 - A network that keeps sending tokens back can take very many moves. `run` and `launch` have no limit
   on those, so use `run_for` if you can't wait.
-- Its limit is from 0 to 10^18 moves, and any other is refused with `BadLimit`. Which moves it makes
-  when it's cut short depends on the pace, and stopping can alter the order in which places fill.
+- Its limit is from 0 to 10^18 moves, and any other is refused with `BadLimit`. Stopping can alter
+  the order in which places fill.
 - Launches and a run can leave different traffic and rotors in an overfilled pocket, which is a group
   of nodes with no way out, no sink and too little room for the tokens that come to it.
 - A run that's stopped in an overfilled pocket remembers which tokens were given its room. After a
@@ -289,7 +291,7 @@ series of calls.
 - They move no token from a node that has no open path to a sink, or to a place with room above 0,
   full or not.
 - Where trapped tokens are left, and the traffic and rotors at the nodes from which none can rest.
-  They're the same at every pace, unless a run was cut short.
+  They're the same at every pace.
 - The order of the places that fill during one `send` or `run`.
 - A leap finds an answer that passes its checks.
 - The reason that's given for refusing a change.
@@ -298,8 +300,8 @@ series of calls.
 - It says that it has finished just when a further run would have no move to make.
 - A run that's only stopped and carried on makes as many moves as an unbroken one, and ends alike even
   where tokens are trapped.
-- Routers that are run to the end at different paces between the same changes have the same counts
-  throughout.
+- Routers that have the same calls and changes at different paces have the same counts throughout, even
+  when runs are cut short or fail.
 - A limited run takes no longer for a larger batch, a leap that fits its limit is still a leap, and one
   that doesn't comes back without planning all of its moves.
 - A leap is taken on the common lattices, with walls too, and a `run` or a `launch` doesn't overflow.

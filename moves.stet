@@ -5,6 +5,9 @@
 //
 // Each also counts its moves off a budget, and stops early once that's spent. The loops are inlined
 // all the way into Router.run, so that a run with no limit does no counting.
+//
+// A run has to stop in the same place at every pace. So the moves of one that stops early are
+// always those of `in_batches`, and the other paces go to the end or do nothing.
 
 import ./budget { Budget }
 import ./estimate
@@ -40,6 +43,32 @@ internal inline fn singly(edit ledger: Ledger, held: [Int], edit budget: Budget)
       }
     }
   }
+}
+
+// Moves tokens singly if that gets to the end, and otherwise does nothing. Returns whether it did.
+internal inline fn singly_to_end(edit ledger: Ledger, held: [Int], edit budget: Budget) -> Bool
+    fails Overflow {
+  require held.size == ledger.network.node_count()
+  proved require every count in held { count >= 0 }
+  claim ledger.has_same_releases(old ledger) and ledger.follows(old ledger)
+  claim budget.has_spent(old budget, ledger.moves() - (old ledger).moves())
+  claim if succeeds and result { ledger.has_stopped(held) }
+  claim if fails { ledger.meets_limit_within(budget.left) }
+
+  // Only max_count could stop this run, and half that many single moves would take over a century.
+  // So it can do without a copy.
+  if not budget.has_limit and ledger.departures.all(count => count < max_count / 2) {
+    singly(edit ledger, held, edit budget)
+    return true
+  }
+
+  var trial = copy ledger, left = copy budget
+  singly(edit trial, held, edit left) catch _ { return false }
+  if left.is_spent() and not are_done(trial, held) { return false }
+
+  ledger = trial
+  budget = left
+  true
 }
 
 // Visits the nodes that have tokens to move, first come first served, and sends on all of a node's

@@ -44,7 +44,8 @@ MoveError is Shown {
   }
 }
 
-// How a run moves tokens. If it finishes, the choice affects only its speed and the fill order.
+// How a run moves tokens. The choice affects only its speed and the fill order, since a run that's
+// cut short goes in batches at any pace.
 pub type Pace =
   // One token at a time. Those that come to a pocket, which is a group of nodes with no way out and
   // no sink, wait there until all have come. `launch` takes each token all the way instead.
@@ -53,7 +54,7 @@ pub type Pace =
   | in_batches
   // Works out how it all ends, without the moves in between, and so without a fill order. It's by
   // far the fastest when tokens cover much of a large lattice. On a network with one-way links, it
-  // may run in batches instead, as it does when it's cut short by a limit.
+  // may run in batches instead.
   | in_one_leap
 
 // What a run with a limit did. It has finished if a further run would have no move to make.
@@ -399,7 +400,9 @@ inline fn Router.move_all_but(edit self, held: [Int], pace: Pace, edit budget: B
 
   {
     match pace {
-      :singly => moves.singly(edit @ledger, held, edit budget)
+      :singly => if not moves.singly_to_end(edit @ledger, held, edit budget) {
+        moves.in_batches(edit @ledger, held, edit budget)
+      }
       :in_batches => moves.in_batches(edit @ledger, held, edit budget)
       :in_one_leap => {
         filled_before = @ledger.census.fill_order.size
