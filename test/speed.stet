@@ -1,10 +1,16 @@
 // Times runs against others that are about as much work, so that it suits any machine. It panics if
 // one takes much longer than it should.
 
-import ../lattice { Cell, Lattice }
+import random { Rng }
+import ../lattice { Cell, Edge, Lattice, Point }
 import ../rotors { Pace, Router, max_count }
 
 fn main() {
+  var rng = random.new(1)
+  leap_from_drawn_starts(edit rng, Lattice.new(200, 200), lattice.square)
+  leap_from_drawn_starts(edit rng, Lattice.new(160, 160), lattice.triangular)
+  leap_from_drawn_starts(edit rng, Lattice.new(2000), lattice.line)
+  leap_from_drawn_starts(edit rng, Lattice.new(45, 45, 45), lattice.cubic)
   leap_from_thin_spread()
   leap_after_looking()
 }
@@ -57,4 +63,41 @@ fn leap_after_looking() {
   leap = finish(edit stopped, :in_one_leap)
   ensure(leap.moves == 1_291_322_728 and stopped.settled() == 100_000, "the whole cluster settles")
   ensure_near(leap.time, quick.time, "a leap from a run that was stopped")
+}
+
+// A stretch of the lattice is full, and some of its cells have a few tokens more. There may be a
+// pile at one corner too, and a run may have been started.
+fn draw_start(edit rng: Rng, size: Lattice, steps: [Point]) -> Router {
+  grid = Lattice.new(size.width, size.height, size.depth, Edge.all[rng.below(3)])
+  turns = 1 + rng.below(steps.size)
+  var router = Router.new(grid.network(_ => Cell { steps, rotor: rng.below(turns) }))
+  margin = if grid.edge == :absorb { rng.below(4) } else { 2 + rng.below(3) }
+  (one_in, most) = (1 << rng.below(6), 1 + rng.below(5))
+  for node in grid.point_count() * margin / 10..grid.point_count() * (10 - margin) / 10 {
+    router.release(node, 1 + if rng.below(one_in) == 0 { 1 + rng.below(most) } else { 0 })
+  }
+
+  if rng.below(3) == 0 { router.release(0, grid.point_count() / 10) }
+  if rng.below(3) == 0 { _ = router.run_for(10_000_000) }
+  router
+}
+
+// However the tokens lie, a leap takes about as long as one that floods the whole lattice.
+fn leap_from_drawn_starts(edit rng: Rng, grid: Lattice, steps: [Point]) {
+  var flooded = Router.new(grid.network(_ => Cell { steps }))
+  for node in 0..grid.point_count() { flooded.release(node, 1000) }
+  quick = finish(edit flooded, :in_one_leap)
+
+  for number in 0..8 {
+    var router = draw_start(edit rng, grid, steps)
+    var limited = copy router
+    run = "leap {number} with {steps.size} exits"
+    leap = finish(edit router, :in_one_leap)
+    ensure_near(leap.time, quick.time, run)
+    ensure_near(
+      finish(edit limited, :in_one_leap, leap.moves).time,
+      quick.time,
+      "{run}, just fitting",
+    )
+  }
 }
