@@ -191,7 +191,8 @@ A run has three paces. They differ only in speed and in the fill order. These ti
 At any pace, tokens that come to a group of nodes with no way out and no sink wait there until all
 have come. If the fill order has to be that of each token going all the way in its turn, use `launch`.
 
-A leap estimates how many tokens each node will send, and corrects that to the exact answer. It works
+A leap estimates how many tokens each node will send, and corrects that to the exact answer. It takes
+about as long from a thin spread of tokens, or from a run that was stopped, as from one pile. It works
 over the whole network, so batches are faster for a small cluster on a much larger lattice. It needs
 open links that go both ways equally often, as a lattice's usually do, so close a wall in both
 directions. On other networks it may run in batches, but don't count on a fill order.
@@ -304,6 +305,8 @@ series of calls.
   when runs are cut short or fail.
 - A limited run takes no longer for a larger batch, a leap that fits its limit is still a leap, and one
   that doesn't comes back without planning all of its moves.
+- A leap from thinly spread tokens, or after a stop, takes at most a few times as long as one that floods
+  the lattice (test/speed.stet).
 - A leap is taken on the common lattices, with walls too, and a `run` or a `launch` doesn't overflow.
 - A lattice builds a network from valid cells, and its common exit sequences, `center` and `outside`
   are right.

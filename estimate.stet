@@ -30,15 +30,21 @@ internal fn is_two_way(network: Network, is_end: [Bool]) -> Bool {
 
 // `changes` is how much more each node has to send, or less if it's negative. If it isn't precise,
 // floats ran out of digits, and a second estimate of what's left will do better.
-internal data Estimate { changes: List<F64>, is_precise: Bool }
+internal data Estimate { changes: List<F64>, is_precise: Bool, sweeps: F64 }
 
 // Finds the changes that leave no node with a surplus, and none that sends with a shortfall.
 // `counts` is what each has sent so far. It gives up and returns none if they add up to more than
-// `ceiling`.
+// `ceiling`. It isn't taken to be precise before `min_sweeps`.
 //
 // It's projected successive over-relaxation. The best factor for that depends on how far the tokens
 // go, which isn't known, so the factor begins at 1 and creeps toward 2.
-internal fn flow(network: Network, surplus: [Int], counts: [Int], ceiling: F64) -> Estimate? {
+internal fn flow(
+  network: Network,
+  surplus: [Int],
+  counts: [Int],
+  ceiling: F64,
+  min_sweeps: F64,
+) -> Estimate? {
   var left = surplus.map(count => F64(count)), changes = List.filled(counts.size, 0.0)
   floors = counts.map(count => -F64(count))
 
@@ -53,11 +59,13 @@ internal fn flow(network: Network, surplus: [Int], counts: [Int], ceiling: F64) 
     if moved_in_all > ceiling and changes.sum() > ceiling { return none }
 
     // A sweep mends about `damping` of the error, so this says that the rest is within tolerance.
-    is_precise = moved <= damping * F64(senders) * tolerance
+    // That's too hopeful while the factor is well short of the best one, and a thin layer of tokens
+    // that has far to go can then pass for a small error.
+    is_precise = sweeps >= min_sweeps and moved <= damping * F64(senders) * tolerance
 
     // Rounding makes up a little fluid, which would flow round a full pocket forever.
     is_noise = moved * damping <= 1000.0 * F64.epsilon() * moved_in_all
-    if is_precise or is_noise { return Estimate { changes, is_precise } }
+    if is_precise or is_noise { return Estimate { changes, is_precise, sweeps } }
   }
 }
 

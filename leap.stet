@@ -36,6 +36,9 @@ internal type Plan {
 // A plan has passed its ceiling, so the run is all but sure to be cut short.
 internal data TooFar {}
 
+// A correction was given up, after as much work as this many sweeps of an estimate.
+internal data TooRough { sweeps: F64 }
+
 // Starts with no moves. `held` is how many moving tokens are to be left standing at each node.
 internal fn Plan.new(ledger: Ledger, held: [Int], budget: Budget) -> Plan {
   surplus = List.filled_by(held.size, node => {
@@ -74,15 +77,39 @@ internal inline fn Plan.adjust(
   }
 }
 
-// Sends an estimate from every node of a two-way network. It gives up and returns false if one is
-// over max_count.
-internal fn Plan.guess(edit self, network: Network, pockets: Pockets) -> Bool fails TooFar {
+// Finds the exact answer on a two-way network, and returns the ranks that Ledger.leap asks for. It
+// gives up and returns none if an estimate is over max_count.
+//
+// An estimate can't tell whether the tokens that it leaves have far to go, but a correction finds
+// out. So the two take turns, for longer each time. A few tokens are then just followed, and a thin
+// layer of them is estimated, in little more time than if that had been known from the start.
+internal fn Plan.solve(edit self, network: Network, pockets: Pockets) -> List<u32>? fails TooFar {
+  var sweeps = 0.0, min_sweeps = 0.0
+  loop {
+    sweeps += try @guess(network, pockets, min_sweeps)
+    return @correct(network, sweeps) catch TooRough(rough) {
+      sweeps += rough.sweeps
+
+      // The thinner a layer is, the longer a correction takes to give up on it, and the more sweeps
+      // an estimate needs to notice it. Even one token on each node takes about 20.
+      min_sweeps = 20.0 + rough.sweeps / 2.0
+      continue
+    }
+  }
+}
+
+// Sends an estimate from every node, and returns how many sweeps that took, or none if one is over
+// max_count.
+fn Plan.guess(edit self, network: Network, pockets: Pockets, min_sweeps: F64) -> F64? fails TooFar {
+  var sweeps = 0.0
   for _ in 0..max_estimates {
-    flow = estimate.flow(network, @surplus, @counts, @ceiling) else fail TooFar {}
+    flow = estimate.flow(network, @surplus, @counts, @ceiling, min_sweeps - sweeps)
+      else fail TooFar {}
+    sweeps += flow.sweeps
 
     // They're all checked before any is sent, or those around a hub could add up to too many.
     changes = flow.changes.filter_map(amount => amount.round().to_int(-max_count, max_count))
-    if changes.size < @counts.size { return false }
+    if changes.size < @counts.size { return none }
 
     for node, wanted in changes {
       change = max(wanted, -@counts[node])
@@ -95,7 +122,7 @@ internal fn Plan.guess(edit self, network: Network, pockets: Pockets) -> Bool fa
     if flow.is_precise { break }
   }
 
-  true
+  sweeps
 }
 
 // If every rotor of a two-way pocket makes a whole lap, no node gains or loses a token. So an
@@ -112,24 +139,31 @@ fn Plan.take_back_laps(edit self, network: Network, pockets: Pockets) {
   }
 }
 
-// Turns any guess into the exact answer, and returns the ranks that Ledger.leap asks for.
-internal fn Plan.correct(edit self, network: Network) -> List<u32> fails TooFar {
+// Turns any guess into the exact answer, and returns the ranks that Ledger.leap asks for. If it's
+// told how long the guess took, in sweeps, it gives up once a better one would be quicker.
+internal fn Plan.correct(edit self, network: Network, sweeps: F64 = F64.infinity()) -> List<u32>
+    fails TooFar | TooRough {
   // Take back the tokens that nodes didn't have, or that could have stayed. This has to come first,
   // or they could overfill a pocket and never stop.
-  @adjust_until_done(network, (surplus, count) => max(min(surplus, 0), -count))
+  @adjust_until_done(network, sweeps, (surplus, count) => max(min(surplus, 0), -count))
 
   // Then send on those that can't stay where they are.
-  @adjust_until_done(network, (surplus, _) => max(surplus, 0))
+  @adjust_until_done(network, sweeps, (surplus, _) => max(surplus, 0))
 
   @take_back_cycles(network)
 }
 
 // Adjusts nodes by what `change_for` makes of their surplus and their count, until that's 0 for
 // all.
-inline fn Plan.adjust_until_done(edit self, network: Network, change_for: fn(Int, Int) -> Int)
-    fails TooFar {
+inline fn Plan.adjust_until_done(
+  edit self,
+  network: Network,
+  sweeps: F64,
+  change_for: fn(Int, Int) -> Int,
+) fails TooFar | TooRough {
   var due = List.filled_by(@counts.size, node => u32(node)), due_next = List<u32>()
   var is_due = List.filled(@counts.size, true), added = 0.0
+  var senders = @counts.count(count => count > 0), rounds = 0.0, work = 0.0
   while not due.is_empty() {
     for node in due {
       is_due[node] = false
@@ -137,6 +171,7 @@ inline fn Plan.adjust_until_done(edit self, network: Network, change_for: fn(Int
       if change == 0 { continue }
 
       added += F64(change)
+      if @counts[node] == 0 { senders += 1 }
       @adjust(network, node, change, to => {
         if not is_due[to] {
           is_due[to] = true
@@ -146,9 +181,24 @@ inline fn Plan.adjust_until_done(edit self, network: Network, change_for: fn(Int
     }
 
     if added > @ceiling { fail TooFar {} }
+
+    // It may take as long as the plan has so far, and as long again as an estimate would to carry
+    // tokens this far. That's measured to be about 8 times the square root of the rounds, in
+    // sweeps.
+    rounds += 1.0
+    work += F64(due_next.size) / sweep_time(network, senders)
+    if work > sweeps + 8.0 * rounds.sqrt() { fail TooRough { sweeps: work } }
+
     swap(edit due, edit due_next)
     due_next.clear()
   }
+}
+
+// About how many nodes a correction visits in the time that an estimate takes for one sweep,
+// which looks at every node, and at the exits of those that send.
+fn sweep_time(network: Network, senders: Int) -> F64 {
+  nodes = F64(network.node_count())
+  (nodes + F64(network.exit_count()) * F64(senders) / nodes / 2.0) / 16.0
 }
 
 type Mark = unseen | on_path | ranked

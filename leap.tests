@@ -1,4 +1,5 @@
 import ./budget { Budget }
+import ./lattice { Cell, Lattice }
 import ./moves
 import ./network { Node }
 import ./tests/model { Few, World, node_count }
@@ -41,4 +42,24 @@ test "a guess that sends a token that isn't there into a dead end is taken back"
   plan.adjust(ledger.network, 1, 1, _ => {})
   _ = plan.correct(ledger.network)
   expect plan.counts == [0, 0]
+}
+
+test "a plan that has to be estimated again is still exact" {
+  // Each of these full cells has a token too many, which the first estimate takes for a small
+  // error.
+  grid = Lattice.new(30, 30)
+  var stepped = Ledger.new(grid.network(_ => Cell {}))
+  for node in 0..grid.point_count() { stepped.release(node, 2) }
+  var leapt = copy stepped, budget = Budget.unlimited()
+  pockets = Pockets.new(stepped.network)
+  held = pockets.hold_all()
+
+  var plan = Plan.new(leapt, held, budget)
+  sweeps = plan.guess(leapt.network, pockets, 0.0) else panic("the estimate is too large")
+  expect plan.correct(leapt.network, sweeps) fails TooRough { .. }
+
+  ranks = plan.solve(leapt.network, pockets) else panic("the estimate is too large")
+  leapt.leap(plan.counts, ranks)
+  moves.singly(edit stepped, held, edit budget)
+  expect leapt.departures == stepped.departures and leapt.census.places == stepped.census.places
 }

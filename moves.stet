@@ -187,10 +187,8 @@ internal fn in_one_leap(
   if not estimate.is_two_way(ledger.network, is_end) { return :declined }
 
   var plan = Plan.new(ledger, held, budget)
-  has_guessed = plan.guess(ledger.network, pockets) catch _ { return :too_far }
-  if not has_guessed { return :declined }
-
-  ranks = plan.correct(ledger.network) catch _ { return :too_far }
+  solved = plan.solve(ledger.network, pockets) catch _ { return :too_far }
+  ranks = solved else return :declined
   for node, count in plan.counts {
     if count > max_count - ledger.departures[node] { return :declined }
   }

@@ -7,12 +7,13 @@ import ../rotors { Pace, Router, max_count }
 
 fn main() {
   var rng = random.new(1)
-  leap_from_drawn_starts(edit rng, Lattice.new(200, 200), lattice.square)
-  leap_from_drawn_starts(edit rng, Lattice.new(160, 160), lattice.triangular)
-  leap_from_drawn_starts(edit rng, Lattice.new(2000), lattice.line)
-  leap_from_drawn_starts(edit rng, Lattice.new(45, 45, 45), lattice.cubic)
+  leap_from_drawn_starts(edit rng, Lattice.new(160, 160), lattice.square)
+  leap_from_drawn_starts(edit rng, Lattice.new(110, 110), lattice.triangular)
+  leap_from_drawn_starts(edit rng, Lattice.new(1500), lattice.line)
+  leap_from_drawn_starts(edit rng, Lattice.new(36, 36, 36), lattice.cubic)
   leap_from_thin_spread()
   leap_after_looking()
+  leap_few_tokens()
 }
 
 fn ensure(holds: Bool, rule: Str) {
@@ -67,10 +68,11 @@ fn leap_after_looking() {
 
 // A stretch of the lattice is full, and some of its cells have a few tokens more. There may be a
 // pile at one corner too, and a run may have been started.
-fn draw_start(edit rng: Rng, size: Lattice, steps: [Point]) -> Router {
-  grid = Lattice.new(size.width, size.height, size.depth, Edge.all[rng.below(3)])
+fn draw_start(edit rng: Rng, grid: Lattice, steps: [Point]) -> Router {
   turns = 1 + rng.below(steps.size)
-  var router = Router.new(grid.network(_ => Cell { steps, rotor: rng.below(turns) }))
+  first = List.filled_by(grid.point_count(), _ => rng.below(turns))
+  var router =
+    Router.new(grid.network(at => Cell { steps, rotor: first[grid.node(at.x, at.y, at.z)] }))
   margin = if grid.edge == :absorb { rng.below(4) } else { 2 + rng.below(3) }
   (one_in, most) = (1 << rng.below(6), 1 + rng.below(5))
   for node in grid.point_count() * margin / 10..grid.point_count() * (10 - margin) / 10 {
@@ -82,22 +84,31 @@ fn draw_start(edit rng: Rng, size: Lattice, steps: [Point]) -> Router {
   router
 }
 
-// However the tokens lie, a leap takes about as long as one that floods the whole lattice.
-fn leap_from_drawn_starts(edit rng: Rng, grid: Lattice, steps: [Point]) {
-  var flooded = Router.new(grid.network(_ => Cell { steps }))
-  for node in 0..grid.point_count() { flooded.release(node, 1000) }
-  quick = finish(edit flooded, :in_one_leap)
+// However the tokens lie, a leap takes about as long as one from a pile that floods the lattice.
+fn leap_from_drawn_starts(edit rng: Rng, size: Lattice, steps: [Point]) {
+  for edge in Edge.all {
+    grid = Lattice.new(size.width, size.height, size.depth, edge)
+    var flooded = Router.new(grid.network(_ => Cell { steps }))
+    flooded.release(grid.center(), 1000 * grid.point_count())
+    quick = finish(edit flooded, :in_one_leap).time
 
-  for number in 0..8 {
-    var router = draw_start(edit rng, grid, steps)
-    var limited = copy router
-    run = "leap {number} with {steps.size} exits"
-    leap = finish(edit router, :in_one_leap)
-    ensure_near(leap.time, quick.time, run)
-    ensure_near(
-      finish(edit limited, :in_one_leap, leap.moves).time,
-      quick.time,
-      "{run}, just fitting",
-    )
+    for number in 0..3 {
+      var router = draw_start(edit rng, grid, steps)
+      var limited = copy router
+      run = "leap {number}, with {steps.size} exits and an edge of {edge}"
+      leap = finish(edit router, :in_one_leap)
+      ensure_near(leap.time, quick, run)
+      ensure_near(finish(edit limited, :in_one_leap, leap.moves).time, quick, "{run}, just fitting")
+    }
   }
+}
+
+// It would take about a hundred times as long as building to estimate the moves of these few.
+fn leap_few_tokens() {
+  grid = Lattice.new(700, 700)
+  start = Clock.monotonic()
+  var router = covered(grid, 1)
+  building = Clock.monotonic() - start
+  router.release(grid.center(), 3)
+  ensure_near(finish(edit router, :in_one_leap).time, building, "a leap of three tokens")
 }
