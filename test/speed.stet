@@ -3,10 +3,15 @@
 
 import random { Rng }
 import ../lattice { Cell, Edge, Lattice, Point }
-import ../rotors { Pace, Router, max_count }
+import ../rotors { Network, Node, Pace, Router, max_count }
 
 fn main() {
   var rng = random.new(1)
+  for pace in [Pace.in_batches, :in_one_leap] {
+    drain_line(edit rng, pace)
+    drain_grid(pace)
+  }
+
   leap_from_drawn_starts(edit rng, Lattice.new(160, 160), lattice.square)
   leap_from_drawn_starts(edit rng, Lattice.new(110, 110), lattice.triangular)
   leap_from_drawn_starts(edit rng, Lattice.new(1500), lattice.line)
@@ -111,4 +116,48 @@ fn leap_few_tokens() {
   building = Clock.monotonic() - start
   router.release(grid.center(), 3)
   ensure_near(finish(edit router, :in_one_leap).time, building, "a leap of three tokens")
+}
+
+fn shuffled(edit rng: Rng, count: Int) -> List<Int> {
+  var numbers = List.filled_by(count, number => number)
+  rng.shuffle(edit numbers)
+  numbers
+}
+
+// Builds a router in which each node has its new number, and releases its tokens. Returns how many
+// moves it makes, if they take no longer than a few times what building did.
+fn drain(nodes: [Node], tokens: [Int], numbers: [Int], pace: Pace, run: Str) -> Int {
+  var renumbered = List.filled(nodes.size, Node {})
+  for at, node in nodes {
+    renumbered[numbers[at]] = Node { ..node, exits: node.exits.map(to => numbers[to]) }
+  }
+
+  start = Clock.monotonic()
+  var router = Router.new(Network.new(renumbered))
+  building = Clock.monotonic() - start
+  for at, count in tokens { router.release(numbers[at], count) }
+
+  timed = finish(edit router, pace)
+  ensure_near(timed.time, building, "{run}, {pace}")
+  timed.moves
+}
+
+fn drain_line(edit rng: Rng, pace: Pace) {
+  long = 100_000
+  var nodes = List.filled_by(long, node => Node { exits: [if node > 0 { node - 1 } else { long }] })
+  nodes.push(Node { role: :absorb })
+  for numbers in [List.filled_by(long + 1, node => node), shuffled(edit rng, long + 1)] {
+    moves = drain(nodes, List.filled(long, 2), numbers, pace, "draining a line")
+    ensure(moves == 10_000_100_000, "every token goes to the end of the line")
+  }
+}
+
+fn drain_grid(pace: Pace) {
+  grid = Lattice.new(1000, 1000)
+  start = Clock.monotonic()
+  var router = Router.new(grid.network(_ => Cell { steps: [lattice.north, lattice.west] }))
+  building = Clock.monotonic() - start
+  for node in 0..grid.point_count() { router.release(node, 100) }
+  ensure_near(finish(edit router, pace).time, building, "draining north and west, {pace}")
+  ensure(router.absorbed() == 99_000_000, "each cell keeps one token")
 }
