@@ -3,11 +3,12 @@
 
 import random { Rng }
 import ../lattice { Cell, Edge, Lattice, Point }
-import ../rotors { Network, Node, Pace, Router, max_count }
+import ../rotors { Network, Node, Pace, Role, Router, max_count }
 
 fn main() {
   var rng = random.new(1)
   for pace in [Pace.in_batches, :in_one_leap] {
+    drain_drawn_networks(edit rng, pace)
     drain_line(edit rng, pace)
     drain_grid(pace)
   }
@@ -160,4 +161,28 @@ fn drain_grid(pace: Pace) {
   for node in 0..grid.point_count() { router.release(node, 100) }
   ensure_near(finish(edit router, pace).time, building, "draining north and west, {pace}")
   ensure(router.absorbed() == 99_000_000, "each cell keeps one token")
+}
+
+// Every link leads a little way ahead, so there's no cycle, and paths are long and of many lengths.
+// The tokens are lone ones, small batches or large ones, and are on every node or only on a few.
+fn drain_drawn_networks(edit rng: Rng, pace: Pace) {
+  size = 60_000
+  for number in 0..10 {
+    (span, degree) = (2 << rng.below(4), 1 + rng.below(3))
+    var nodes = List.filled_by(size, at => {
+      exits = List.filled_by(1 + rng.below(degree), _ => min(at + 1 + rng.below(span), size))
+      Node { exits, role: if rng.below(50) == 0 { Role.settle(1) } else { :pass } }
+    })
+
+    nodes.push(Node { role: if rng.below(2) == 0 { :absorb } else { :settle(1000) } })
+
+    (most, one_in) = (1000.pow(rng.below(3)), 8.pow(rng.below(4)))
+    tokens = List.filled_by(size, _ => if rng.below(one_in) == 0 { 1 + rng.below(most) } else { 0 })
+    upward = List.filled_by(size + 1, at => at)
+    moves = drain(nodes, tokens, upward, pace, "network {number}")
+    for numbers in [upward.reversed(), shuffled(edit rng, size + 1)] {
+      again = drain(nodes, tokens, numbers, pace, "network {number}, renumbered")
+      ensure(again == moves, "renumbering changes no moves")
+    }
+  }
 }
