@@ -71,8 +71,11 @@ The fill order
   has filled a place, asking for the order fails, whatever is changed later.
 - `run(:singly)` starts from the lowest node, and finishes the moves outside pockets first. Tokens
   that come to a pocket wait there until all have come, so its order needn't be that of launches.
-- `run(:in_batches)` does too. It then serves nodes in the order in which tokens came to wait there,
-  and follows a lone token until it meets others.
+- `run(:in_batches)` also finishes the moves outside pockets first. It clears one group of nodes that
+  all lead to each other at a time, and a group only after those that lead to it. They come in the order
+  in which a depth-first search leaves them, if it goes back along open links, lowest node first.
+- In a group, it starts from the lowest node, and then serves nodes in the order in which tokens came to
+  wait there. It follows a lone token until it meets others or leaves the group.
 - A batch is delivered an exit at a time, beginning at the rotor. So a `send` can fill places in
   another order than as many calls of `step` would.
 - A place that's full both before and after a change keeps its position. One that stops being a full

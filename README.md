@@ -191,6 +191,9 @@ A run has three paces. They differ only in speed and in the fill order. These ti
 At any pace, tokens that come to a group of nodes with no way out and no sink wait there until all
 have come. If the fill order has to be that of each token going all the way in its turn, use `launch`.
 
+On a network with no cycle, batches and a leap take time about in proportion to its nodes and links,
+however they're numbered. A million nodes take about 0.1 s.
+
 A leap estimates how many tokens each node will send, and corrects that to the exact answer. It takes
 about as long from a thin spread of tokens, or from a run that was stopped, as from one pile. It works
 over the whole network, so batches are faster for a small cluster on a much larger lattice. It needs
@@ -202,7 +205,9 @@ directions. On other networks it may run in batches, but don't count on a fill o
   before it passes that.
 - A network that keeps sending tokens back can take very many moves. `run` and `launch` have no limit
   on those, so use `run_for` if you can't wait.
-- Its limit is from 0 to 10^18 moves, and any other is refused with `BadLimit`. Stopping can alter
+- Batches clear the nodes upstream first, so a limited run may not get to those downstream. Among nodes
+  that all lead to each other, as on a one-way ring, the time can still depend on how they're numbered.
+- `run_for`'s limit is from 0 to 10^18 moves, and any other is refused with `BadLimit`. Stopping can alter
   the order in which places fill.
 - Launches and a run can leave different traffic and rotors in an overfilled pocket, which is a group
   of nodes with no way out, no sink and too little room for the tokens that come to it.
@@ -307,6 +312,8 @@ series of calls.
   that doesn't comes back without planning all of its moves.
 - A leap from thinly spread tokens, or after a stop, takes at most a few times as long as one that floods
   the lattice (test/speed.stet).
+- On a network with no cycle, batches and a leap take at most a few times as long as building the
+  router, however its nodes are numbered (test/speed.stet).
 - A leap is taken on the common lattices, with walls too, and a `run` or a `launch` doesn't overflow.
 - A lattice builds a network from valid cells, and its common exit sequences, `center` and `outside`
   are right.

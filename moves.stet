@@ -11,6 +11,7 @@
 
 import ./budget { Budget }
 import ./estimate
+import ./groups { Groups }
 import ./leap { Plan }
 import ./ledger { Ledger, endless, max_count }
 import ./rotor
@@ -71,30 +72,43 @@ internal inline fn singly_to_end(edit ledger: Ledger, held: [Int], edit budget: 
   true
 }
 
-// Visits the nodes that have tokens to move, first come first served, and sends on all of a node's
-// tokens at once.
-internal inline fn in_batches(edit ledger: Ledger, held: [Int], edit budget: Budget)
+// Sends on all of a node's tokens at once. It clears one group at a time, upstream first, so a node
+// that's on no cycle sends only one batch. Within a group, it's first come first served.
+internal inline fn in_batches(edit ledger: Ledger, held: [Int], groups: Groups, edit budget: Budget)
     fails Overflow {
-  require held.size == ledger.network.node_count()
+  require held.size == ledger.network.node_count(), groups.order.size == held.size
   proved require every count in held { count >= 0 }
   claim ledger.has_same_releases(old ledger) and ledger.follows(old ledger)
   claim budget.has_spent(old budget, ledger.moves() - (old ledger).moves())
   claim if succeeds { budget.is_spent() or ledger.has_stopped(held) }
   claim if fails { ledger.meets_limit_within(budget.left) }
 
-  var is_queued = List.filled_by(held.size, node => spare(ledger, held, node) > 0)
-  var queue = Deque<u32>()
-  for node in 0..held.size {
-    invariant every done in 0..node { not is_queued[done] or queue.items().has(u32(done)) }
-
-    if is_queued[node] { queue.push_back(u32(node)) }
-  }
-
-  while queue.pop_front() is some(from) {
+  // The nodes from `next` on in the groups' order count as queued, so tokens wait there for them.
+  var is_queued = List.filled(held.size, true), queue = Deque<u32>(), next = 0
+  loop {
     invariant budget.has_spent(old budget, ledger.moves() - (old ledger).moves())
-    invariant is_in_queue(is_queued, queue.items())
+    invariant 0 <= next <= held.size and is_in_queue(is_queued, queue.items(), groups.order, next)
     invariant every node, place in ledger.census.places {
       is_queued[node] or place.moving <= held[node]
+    }
+
+    from = queue.pop_front() else {
+      if next == held.size { return }
+
+      end = groups.end_of(next)
+      for turn in next..end {
+        invariant is_in_queue(is_queued, queue.items(), groups.order, turn)
+        invariant every node, place in ledger.census.places {
+          is_queued[node] or place.moving <= held[node]
+        }
+
+        node = groups.order[turn]
+        is_queued[node] = spare(ledger, held, node) > 0
+        if is_queued[node] { queue.push_back(node) }
+      }
+
+      next = end
+      continue
     }
 
     if budget.is_spent() { return }
@@ -159,9 +173,11 @@ internal inline fn in_batches(edit ledger: Ledger, held: [Int], edit budget: Bud
   }
 }
 
-spec fn is_in_queue(is_queued: [Bool], queue: [u32]) -> Bool {
+spec fn is_in_queue(is_queued: [Bool], queue: [u32], order: [u32], next: Int) -> Bool {
   every node, flag in is_queued {
-    not flag or any queued in queue { queued == node }
+    not flag
+      or (any queued in queue { queued == node })
+      or any turn, later in order { turn >= next and later == node }
   }
 }
 

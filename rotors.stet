@@ -50,7 +50,7 @@ pub type Pace =
   // One token at a time. Those that come to a pocket, which is a group of nodes with no way out and
   // no sink, wait there until all have come. `launch` takes each token all the way instead.
   | singly
-  // Each node sends on all of its tokens at once.
+  // Each node sends on all of its tokens at once, and those upstream go first.
   | in_batches
   // Works out how it all ends, without the moves in between, and so without a fill order. It's by
   // far the fastest when tokens cover much of a large lattice. On a network with one-way links, it
@@ -399,24 +399,23 @@ inline fn Router.move_all_but(edit self, held: [Int], pace: Pace, edit budget: B
   if moves.are_done(@ledger, held) { return true }
 
   {
-    match pace {
-      :singly => if not moves.singly_to_end(edit @ledger, held, edit budget) {
-        moves.in_batches(edit @ledger, held, edit budget)
-      }
-      :in_batches => moves.in_batches(edit @ledger, held, edit budget)
-      :in_one_leap => {
-        filled_before = @ledger.census.fill_order.size
-        leap = moves.in_one_leap(edit @ledger, held, @pockets, edit budget)
-        if leap != :made { moves.in_batches(edit @ledger, held, edit budget) }
-
-        // A few tokens can stop far sooner than their estimate does. Batches have then found the
-        // leap's answer, which has no fill order with a limit, as it has none without.
-        has_leapt = leap == :made or (leap == :too_far and moves.are_done(@ledger, held))
-        if has_leapt and @ledger.census.fill_order.size > filled_before {
-          @knows_fill_order = false
-        }
-      }
+    filled_before = @ledger.census.fill_order.size
+    leap = if pace == :in_one_leap {
+      moves.in_one_leap(edit @ledger, held, @pockets, edit budget)
+    } else {
+      :declined
     }
+
+    has_ended =
+      leap == :made or (pace == :singly and moves.singly_to_end(edit @ledger, held, edit budget))
+    if not has_ended {
+      moves.in_batches(edit @ledger, held, @pockets.groups, edit budget)
+    }
+
+    // A few tokens can stop far sooner than their estimate does. Batches have then found the
+    // leap's answer, which has no fill order with a limit, as it has none without.
+    has_leapt = leap == :made or (leap == :too_far and moves.are_done(@ledger, held))
+    if has_leapt and @ledger.census.fill_order.size > filled_before { @knows_fill_order = false }
   } catch moves.Overflow(_) {
     fail :count_too_large
   }

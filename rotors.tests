@@ -200,6 +200,22 @@ test "places are listed in the order in which the chosen pace filled them" {
   expect singly.fill_order() == [2, 3] and batched.fill_order() == [3, 2]
 }
 
+test "batches clear the nodes upstream first, whatever their numbers" {
+  // Node 0 sends to two places in turn, and gets one of its tokens from node 3, by way of place 4.
+  var router = Router.new(Network.new([
+    Node { exits: [1, 2] },
+    Node { role: :settle(1) },
+    Node { role: :settle(1) },
+    Node { exits: [4] },
+    Node { exits: [0], role: :settle(1) },
+  ]))
+
+  router.release(0)
+  router.release(3, 2)
+  router.run(:in_batches)
+  expect router.fill_order() == [4, 1, 2]
+}
+
 test "a hub that's sent more than an Int can count is refused at any pace" {
   // The hub has 20 neighbors that send every token back, and only one exit to the sink.
   var nodes = List.filled(20, Node { exits: [20] })

@@ -12,20 +12,24 @@
 
 part proofs/traps
 
-import graph { Graph }
 import ./census { Census, Place }
 import ./closed_groups
+import ./groups { Groups }
 import ./ledger { Ledger, endless }
 import ./network { Network }
 import ./reach
 
 internal type Pockets {
+  // All of the groups of nodes that lead to each other, whether or not they have a way out.
+  pub readonly groups: Groups,
+
   // Each node's pocket, if it's in one.
   pub readonly pocket_of: List<u32?>,
 
   // For each pocket, the members that weren't yet full when it was last looked at.
   unfilled: List<List<u32>>,
 }
+  claim @groups.labels.size == @pocket_of.size
   claim every pocket in @pocket_of {
     if pocket is some(number) { number < @unfilled.size }
   }
@@ -55,7 +59,8 @@ internal fn Pockets.new(network: Network) -> Pockets {
     if places.size == network.node_count() { result.fit(network, places) }
   }
 
-  (labels, group_count) = groups_of(network)
+  groups = Groups.new(network)
+  (labels, group_count) = labels_of(network, groups)
   var is_open = List.filled(group_count, false)
   for node, label in labels {
     invariant every done in 0..node { is_open[labels[done]] or is_enclosed(network, labels, done) }
@@ -93,24 +98,23 @@ internal fn Pockets.new(network: Network) -> Pockets {
     if pocket is some(number) { unfilled[number].push(u32(node)) }
   }
 
-  Pockets { pocket_of, unfilled }
+  Pockets { groups, pocket_of, unfilled }
 }
 
 // Returns a label for each node, and a number that they're all below. Nodes share a label if they
 // lead to each other, or if no token could ever rest from either.
-fn groups_of(network: Network) -> (List<u32>, Size) {
+fn labels_of(network: Network, groups: Groups) -> (List<u32>, Size) {
   claim result.0.size == network.node_count()
 
   can_rest = could_ever_rest(network)
-  components = links_of(network).strongly_connected_components()
-  hopeless = u32(components.count)
+  hopeless = u32(groups.count)
   labels = List.filled_by(can_rest.size, node => if can_rest[node] {
-    components.labels[node]
+    groups.labels[node]
   } else {
     hopeless
   })
 
-  (labels, components.count + 1)
+  (labels, groups.count + 1)
 }
 
 // For each node, whether a token there could come to rest if every place were empty.
@@ -125,14 +129,6 @@ spec fn is_enclosed(network: Network, labels: [u32], node: Int) -> Bool {
     and labels.size == network.node_count()
     and network.role(node) != :absorb
     and every to in network.exits(node) { labels[to] == labels[node] }
-}
-
-// Returns the links that a token could take, which leaves out the exits of sinks.
-fn links_of(network: Network) -> Graph {
-  Graph.filled_by(network.node_count(), (edit links, node) => {
-    if network.role(node) == :absorb { return }
-    for to in network.exits(node) { links.add(to) }
-  })
 }
 
 internal fn Pockets.count(self) -> Size { @unfilled.size }

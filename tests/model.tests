@@ -87,20 +87,52 @@ pub fn Model.catch_up(edit self, departures: [Int]) {
 
 // Leaves `held` tokens on each node, and all of them on a node that's stopped.
 fn Model.send_all_but(edit self, held: [Int], is_stopped: [Bool]) {
-  var queue = List.filled_by(@nodes.size, at => at)
-  queue.retain(at => @moving[at] > held[at] and not is_stopped[at])
-  while not queue.is_empty() {
-    from = queue.remove(0)
-    count = @moving[from] - held[from]
-    if count == 1 {
-      @walk(from, to => is_stopped[to] or queue.has(to))
-      continue
-    }
+  for group in @groups() {
+    var queue = group.filter(at => @moving[at] > held[at] and not is_stopped[at])
+    while not queue.is_empty() {
+      from = queue.remove(0)
+      count = @moving[from] - held[from]
+      if count == 1 {
+        @walk(from, to => not group.has(to) or queue.has(to))
+        continue
+      }
 
-    for to in @deliver(from, count) {
-      if @moving[to] > held[to] and not is_stopped[to] { queue.push_unique(to) }
+      for to in @deliver(from, count) {
+        if @moving[to] > held[to] and group.has(to) { queue.push_unique(to) }
+      }
     }
   }
+}
+
+// The groups of nodes that all lead to each other, in the order in which batches serve them.
+fn Model.groups(self) -> List<List<Int>> {
+  nodes = List.filled_by(@nodes.size, at => at)
+  upstream = nodes.map(at => {
+    var found = List<Int>(), ignored = List<Int>()
+    @search_back(at, edit found, edit ignored)
+    found
+  })
+
+  var seen = List<Int>(), finished = List<Int>(), groups = List<List<Int>>()
+  for at in nodes { @search_back(at, edit seen, edit finished) }
+  for at in reverse finished {
+    groups.push_unique(nodes.filter(other => upstream[at].has(other) and upstream[other].has(at)))
+  }
+
+  groups.reversed()
+}
+
+fn Model.search_back(self, at: Int, edit seen: List<Int>, edit finished: List<Int>) {
+  if seen.has(at) { return }
+
+  seen.push(at)
+  for from, node in @nodes {
+    if node.role != :absorb and @open_exits(from).has(at) {
+      @search_back(from, edit seen, edit finished)
+    }
+  }
+
+  finished.push(at)
 }
 
 fn Model.surpluses(self) -> List<Int> { List.filled_by(@nodes.size, at => @surplus(at)) }
