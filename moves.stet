@@ -98,9 +98,6 @@ internal inline fn in_batches(edit ledger: Ledger, held: [Int], groups: Groups, 
       end = groups.end_of(next)
       for turn in next..end {
         invariant is_in_queue(is_queued, queue.items(), groups.order, turn)
-        invariant every node, place in ledger.census.places {
-          is_queued[node] or place.moving <= held[node]
-        }
 
         node = groups.order[turn]
         is_queued[node] = spare(ledger, held, node) > 0
@@ -123,7 +120,6 @@ internal inline fn in_batches(edit ledger: Ledger, held: [Int], groups: Groups, 
     if waiting == 1 {
       var to = Int(from)
       while not is_queued[to] and spare(ledger, held, to) > 0 {
-        invariant budget.has_spent(old budget, ledger.moves() - (old ledger).moves())
         invariant every node, place in ledger.census.places {
           is_queued[node] or place.moving <= held[node] + Int(node == to)
         }

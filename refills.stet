@@ -29,13 +29,7 @@ internal proof fn is_already_tidy(order: [Int], places: [Place]) {
   decreases order.size
   claim tidied(order, places) == order
 
-  if order.size > 0 {
-    prove every node in order {
-      order.count_of(node) == Int(node == order[0]) + order[1..].count_of(node)
-    }
-
-    is_already_tidy(order[1..], places)
-  }
+  if order.size > 0 { is_already_tidy(order[1..], places) }
 }
 
 internal proof fn one_change(filled: [Int], places: [Place], node: Int, place: Place) {

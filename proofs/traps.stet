@@ -28,11 +28,8 @@ proof fn Pockets.fills_up(self, pocket: Int, held: [Int], ledger: Ledger) {
 
   claim reach.is_trap(ledger.network, places, @members(pocket))
 
-  prove @room_in(pocket, places, places.size) <= 0
   prove every node in nodes { @room_at(pocket, places, node) >= 0 }
-  prove every node in nodes { @room_at(pocket, places, node) <= 0 } by {
-    sum_without(nodes, node, each => @room_at(pocket, places, each))
-  }
+  prove every node in nodes { @room_at(pocket, places, node) <= 0 }
 }
 
 // Tokens that were too many for a pocket still are after any moves.

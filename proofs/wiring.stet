@@ -7,7 +7,6 @@ internal proof fn Wiring.carries_on(self, ledger: Ledger, node: Int) {
   claim @agrees_at(ledger, node)
 
   spec degree = @network.exits(node).size
-  prove ledger.recent()[node] == ledger.departures[node] - ledger.earlier[node]
   if degree > 0 {
     rotor.turns_add_up(
       degree,
