@@ -192,7 +192,7 @@ At any pace, tokens that come to a group of nodes with no way out and no sink wa
 have come. If the fill order has to be that of each token going all the way in its turn, use `launch`.
 
 On a network with no cycle, batches and a leap take time about in proportion to its nodes and links,
-however they're numbered. A million nodes take about 0.1 s.
+however they're numbered. A million nodes take well under a second.
 
 A leap estimates how many tokens each node will send, and corrects that to the exact answer. It takes
 about as long from a thin spread of tokens, or from a run that was stopped, as from one pile. It works
