@@ -53,6 +53,25 @@ test "only a moving token that has an exit can be moved" {
   expect router == before
 }
 
+// Returns the message that a call fails with, or none if it succeeds.
+fn message<E: Shown>(call: fn() fails E) -> Text? {
+  call() catch error { return "{error}" }
+  none
+}
+
+test "a refusal says what was wrong" {
+  var router = Router.new(Network.new([Node { exits: [1] }, Node {}]))
+  expect message(() => router.release(0, -1)) == "-1 isn't a number of tokens"
+  expect message(() => { _ = router.step(0) }) == "node 0 doesn't have that many moving tokens"
+  router.release(1)
+  expect message(() => { _ = router.step(1) }) == "node 1 has no exits"
+  expect message(() => router.change([:close(1, 0)]))
+    == "the change at index 0 is refused: node 1 has no exit to node 0"
+
+  var empty = Router.new(Network.new([]))
+  expect message(() => empty.release(0)) == "there's no node 0"
+}
+
 test "a launched token says where it came to rest" {
   var router = fork()
   outcomes = List.filled_by(4, _ => router.launch(0))

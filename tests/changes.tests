@@ -219,6 +219,21 @@ test "a rotor that has come round to the first exit stays there when one is adde
   expect router.traffic(0, 2) == 3
 }
 
+test "a router that's built from a changed one's network has its first rotors, and no closed exit" {
+  sink = Node { role: :absorb }
+  var changed = Router.new(Network.new([Node { exits: [1, 2], rotor: 1 }, sink, sink]))
+  changed.release(0, 3)
+  changed.run(each(Pace.all))
+  changed.change([:close(0, 2), :add_exit(0, 1), :set_role(0, :settle(1))])
+  expect changed.rotor(0) == 0
+
+  var router = Router.new(changed.network())
+  expect router.released() == 0 and router.network().exits(0) == [1, 2, 1]
+  expect openings(router) == [true, true, true] and router.rotor(0) == 1
+  expect List.filled_by(4, _ => router.launch(0))
+    == [:settled(0), :absorbed(2), :absorbed(1), :absorbed(1)]
+}
+
 // Closes the links between (x, y) and (x + 1, y) in both directions, for each y from `top` to
 // `bottom`.
 fn wall(grid: Lattice, x: Int, top: Int, bottom: Int) -> List<Change> {

@@ -176,6 +176,24 @@ test "a run that's carried on in an overfilled pocket leaves the same tokens tra
   expect arrivals(router) == [3, 2, 2] and router.trapped() == [Trapped { node: 0, count: 1 }]
 }
 
+test "a release or a batch of 0, or an empty list of changes, keeps the shares of a pocket's room" {
+  var router = ring(2, 3)
+  expect router.run_for(2, each(Pace.all)) == cut_short(2)
+  router.release(0, 0)
+  router.send(1, 0)
+  router.change([])
+  expect router.run_for(100, each(Pace.all)) == finished(2)
+  expect arrivals(router) == [3, 2, 2] and router.trapped() == [Trapped { node: 0, count: 1 }]
+}
+
+test "reopening a link that was never closed still has a pocket's room shared out afresh" {
+  var router = ring(2, 3)
+  expect router.run_for(2, each(Pace.all)) == cut_short(2)
+  router.change([:reopen(0, 1)])
+  expect router.run_for(100, each(Pace.all)) == finished(3)
+  expect arrivals(router) == [3, 3, 2] and router.trapped() == [Trapped { node: 1, count: 1 }]
+}
+
 test "after a change, a pocket's room is shared out afresh" {
   var router = ring(2, 3)
   expect router.run_for(2, each(Pace.all)) == cut_short(2)
@@ -253,3 +271,63 @@ test "a run that fails at a count's limit stops in the same place at every pace"
   expect other.run(each(Pace.all)) fails rotors.MoveError.count_too_large
   expect arrivals(other) == arrivals(batched)
 }
+
+test "a run that's stopped in one of two pockets carries on in both" {
+  var router = Router.new(Network.new([
+    Node { exits: [1, 4] },
+    Node { exits: [2] },
+    Node { exits: [3] },
+    Node { exits: [1], role: :settle(2) },
+    Node { exits: [5] },
+    Node { exits: [4], role: :settle(1) },
+  ]))
+
+  router.release(0, 6)
+  expect router.run_for(8, each(Pace.all)) == cut_short(8) and router.trapped().is_empty()
+  expect List.filled_by(6, node => router.departures(node)) == [6, 2, 0, 0, 0, 0]
+  expect router.run_for(100, each(Pace.all)) == finished(3) and router.settled() == 3
+  expect router.trapped() == [Trapped { node: 1, count: 1 }, Trapped { node: 4, count: 2 }]
+}
+
+test "a run of single tokens has the fill order of batches only if it's cut short" {
+  place = Node { exits: [4], role: :settle(1) }
+  var enough = Router.new(Network.new([
+    Node { exits: [1, 3] },
+    Node { exits: [2] },
+    place,
+    place,
+    Node { role: :absorb },
+  ]))
+
+  enough.release(0, 3)
+  var short = copy enough
+  expect enough.run_for(6, :singly) == finished(6) and enough.fill_order() == [2, 3]
+  expect short.run_for(5, :singly) == cut_short(5) and short.fill_order() == [3, 2]
+}
+
+test "a run that's cut short spends its moves upstream first" {
+  var router = Router.new(Network.new([
+    Node { role: :absorb },
+    Node { exits: [0] },
+    Node { exits: [1] },
+    Node { exits: [1, 2] },
+  ]))
+
+  router.release(1, 3)
+  router.release(3, 4)
+  expect router.run_for(6, each(Pace.all)) == cut_short(6)
+  expect router.absorbed() == 0 and router.moving_at(1) == 7
+  expect router.run_for(100, each(Pace.all)) == finished(7) and router.absorbed() == 7
+}
+
+test "a network with no nodes has no moves to make, and refuses a release or a bad limit" {
+  var router = Router.new(Network.new([]))
+  pace = each(Pace.all)
+  expect router.run_for(each(0, 5), pace) == finished(0)
+  expect router.trapped().is_empty() and router.fill_order().is_empty()
+  expect router.release(0) fails rotors.MoveError.no_such_node(0)
+  expect router.run_for(-1, pace) fails BadLimit { limit: -1 }
+}
+
+expect "{BadLimit { limit: -1 }}"
+  == "a run's limit has to be from 0 to 1000000000000000000 moves, not -1"
