@@ -97,9 +97,9 @@ pub type Router {
   pockets: Pockets,
   knows_fill_order: Bool = true,
 
-  // If a run has stopped inside the pockets, the tokens that it was holding back at each node.
-  // Where tokens now stand doesn't show which were given room, so the next run needs this to carry
-  // on.
+  // The tokens at each node that got none of their pocket's room, from when a run shares that out
+  // until it finishes. Where tokens stand doesn't show which were given room, so a run that's been
+  // stopped needs this to carry on.
   surplus: List<Int>? = none,
 }
   claim @pockets.fit(@ledger.network, @ledger.census.places) and @wiring.fits(@ledger)
@@ -112,7 +112,7 @@ pub type Router {
   }
 
   // Only a leap loses the fill order, and it can't be found again.
-  claim every method except [run, run_for, move_all, move_all_but] {
+  claim every method except [run, run_for, move_all, move_stage] {
     @knows_fill_order == old @knows_fill_order
   }
 
@@ -350,6 +350,10 @@ pub fn Router.change(edit self, list: [Change]) fails ChangeError {
 }
 
 // Makes a run's moves until the budget is spent, and returns whether it has made them all.
+//
+// A run has two stages. In the first, tokens wait where they enter a pocket until all have come, so
+// that which of them get its room doesn't depend on the order in which they came. In the second,
+// those that were given room move on to it.
 inline fn Router.move_all(edit self, pace: Pace, edit budget: Budget) -> Bool fails MoveError {
   claim @ledger.has_same_releases(old @ledger)
   claim budget.has_spent(old budget, @ledger.moves() - (old @ledger).moves())
@@ -359,68 +363,99 @@ inline fn Router.move_all(edit self, pace: Pace, edit budget: Budget) -> Bool fa
 
   claim if fails { @ledger.meets_limit_within(budget.left) }
 
-  surplus = @surplus.take() else {
-    // Tokens wait where they enter a pocket until all have come. Which of them get its room then
-    // doesn't depend on the order in which they came.
-    if not @move_all_but(@pockets.hold_all(), pace, edit budget) { return false }
-    @pockets.hold_surplus(@ledger.census.places)
+  if @surplus is none {
+    if not @move_stage(pace, edit budget) { return false }
+    @surplus = @pockets.hold_surplus(@ledger.census.places)
   }
 
-  spec gathered = @ledger
-  is_finished = @move_all_but(surplus, pace, edit budget) catch error {
-    proof @pockets.stays_surplus(surplus, gathered, @ledger)
-    @surplus = surplus
-    fail error
-  }
+  if not @move_stage(pace, edit budget) { return false }
 
-  proof @pockets.stays_surplus(surplus, gathered, @ledger)
-  if not is_finished {
-    @surplus = surplus
-    return false
-  }
-
-  proof @pockets.surplus_is_trapped(surplus, @ledger)
+  proof @pockets.surplus_is_trapped(@surplus else [], @ledger)
+  @surplus = none
   true
 }
 
-// The same, but it leaves `held` moving tokens standing at each node.
-inline fn Router.move_all_but(edit self, held: [Int], pace: Pace, edit budget: Budget) -> Bool
-    fails MoveError {
-  proved require held.size == @network().node_count() and every count in held { count >= 0 }
-  proved require @surplus is none
-  claim @ledger.has_same_releases(old @ledger) and identical(@pockets, old @pockets)
+// The same, for just the stage that the run is in.
+inline fn Router.move_stage(edit self, pace: Pace, edit budget: Budget) -> Bool fails MoveError {
+  claim @ledger.has_same_releases(old @ledger)
+  claim identical(@pockets, old @pockets) and @surplus == old @surplus
   claim budget.has_spent(old budget, @ledger.moves() - (old @ledger).moves())
   claim if succeeds {
-    result == @ledger.has_stopped(held) and (result or budget.is_spent())
+    result == @ledger.has_stopped(@surplus else @pockets.hold_all())
+      and (result or budget.is_spent())
   }
 
   claim if fails { @ledger.meets_limit_within(budget.left) }
 
-  if moves.are_done(@ledger, held) { return true }
-
-  {
-    filled_before = @ledger.census.fill_order.size
-    leap = if pace == :in_one_leap {
-      moves.in_one_leap(edit @ledger, held, @pockets, edit budget)
-    } else {
-      :declined
-    }
-
-    has_ended =
-      leap == :made or (pace == :singly and moves.singly_to_end(edit @ledger, held, edit budget))
-    if not has_ended {
-      moves.in_batches(edit @ledger, held, @pockets.groups, edit budget)
-    }
-
-    // A few tokens can stop far sooner than their estimate does. Batches have then found the
-    // leap's answer, which has no fill order with a limit, as it has none without.
-    has_leapt = leap == :made or (leap == :too_far and moves.are_done(@ledger, held))
-    if has_leapt and @ledger.census.fill_order.size > filled_before { @knows_fill_order = false }
-  } catch moves.Overflow(_) {
+  held: [Int] = @surplus else @pockets.hold_all()
+  filled_before = @ledger.census.fill_order.size
+  ending = move_at_pace(edit @ledger, held, @pockets, pace, edit budget) catch moves.Overflow(_) {
     fail :count_too_large
   }
 
-  not budget.is_spent() or moves.are_done(@ledger, held)
+  if ending == :leapt and @ledger.census.fill_order.size > filled_before {
+    @knows_fill_order = false
+  }
+
+  ending != :cut_short
+}
+
+// How a stage of a run ended.
+type Ending =
+  | moved      // It made all of its moves, so the order in which they filled places is known.
+  | leapt      // It got to the end in what counts as a leap.
+  | cut_short  // It spent the budget first.
+
+// Moves all but the `held` tokens. If the chosen pace can't get to the end, batches take over.
+inline fn move_at_pace(
+  edit ledger: Ledger,
+  held: [Int],
+  pockets: Pockets,
+  pace: Pace,
+  edit budget: Budget,
+) -> Ending fails moves.Overflow {
+  proved require held.size == ledger.network.node_count() and every count in held { count >= 0 }
+  claim ledger.has_same_releases(old ledger) and ledger.follows(old ledger)
+  claim budget.has_spent(old budget, ledger.moves() - (old ledger).moves())
+  claim if succeeds {
+    (result != :cut_short) == ledger.has_stopped(held)
+      and (result != :cut_short or budget.is_spent())
+  }
+
+  claim if fails { ledger.meets_limit_within(budget.left) }
+
+  // However it ends, tokens that were too many for a pocket still are.
+  spec before = (old ledger).census.places
+  claim if pockets.fit(ledger.network, before) and pockets.holds_only_surplus(before, held) {
+    pockets.holds_only_surplus(ledger.census.places, held)
+  } by {
+    pockets.stays_surplus(held, old ledger, ledger)
+  }
+
+  if moves.are_done(ledger, held) { return :moved }
+
+  var ending_in_batches = Ending.moved
+  match pace {
+    :in_batches => {}
+    :singly => if moves.singly_to_end(edit ledger, held, edit budget) { return :moved }
+    :in_one_leap => match moves.in_one_leap(edit ledger, held, pockets, edit budget) {
+      :made => return :leapt
+      :declined => {}
+
+      // A few tokens can stop far sooner than their estimate does. Batches then find the leap's
+      // answer, which has no fill order with a limit, as it has none without.
+      :too_far => ending_in_batches = :leapt
+    }
+  }
+
+  // Keep this the only call of `in_batches`. It's inlined, and each further copy of its loop was
+  // measured to make batches slower.
+  moves.in_batches(edit ledger, held, pockets.groups, edit budget)
+  if budget.is_spent() and not moves.are_done(ledger, held) {
+    :cut_short
+  } else {
+    ending_in_batches
+  }
 }
 
 fn Router.check_send(self, from: Int, count: Int) fails MoveError {
