@@ -16,7 +16,7 @@ test "any guess is corrected to the moves that single tokens make" (
   pockets = Pockets.new(stepped.network)
   for is_in_pockets in [false, true] {
     held = if is_in_pockets {
-      pockets.hold_surplus(stepped.census.places)
+      pockets.hold_unadmitted(stepped.census.places)
     } else {
       pockets.hold_all()
     }

@@ -100,10 +100,10 @@ pub type Router {
   // The tokens at each node that got none of their pocket's room, from when a run shares that out
   // until it finishes. Where tokens stand doesn't show which were given room, so a run that's been
   // stopped needs this to carry on.
-  surplus: List<Int>? = none,
+  held: List<Int>? = none,
 }
   claim @pockets.fit(@ledger.network, @ledger.census.places) and @wiring.fits(@ledger)
-  claim if @surplus is some(surplus) { @pockets.holds_only_surplus(@ledger.census.places, surplus) }
+  claim if @held is some(held) { @pockets.admits_enough(@ledger.census.places, held) }
 
   // Until the network is changed, no token that has come to rest moves again, and a place that
   // fills later is listed later.
@@ -144,7 +144,7 @@ pub fn Router.release(edit self, source: Int, count: Int = 1) fails MoveError {
   if not @network().has(source) { fail :no_such_node(source) }
   if count < 0 { fail :negative_count(count) }
   if count > max_count - @released() { fail :count_too_large }
-  if count > 0 { @surplus = none }
+  if count > 0 { @held = none }
   @ledger.release(source, count)
 }
 
@@ -167,7 +167,7 @@ pub fn Router.step(edit self, from: Int) -> Int fails MoveError {
   }
 
   @check_send(from, 1)
-  @surplus = none
+  @held = none
   proof @wiring.one_more_token(@ledger.network, from, @ledger.earlier[from], @ledger.recent()[from])
   @ledger.step(from)
 }
@@ -183,7 +183,7 @@ pub fn Router.send(edit self, from: Int, count: Int) fails MoveError {
   @check_send(from, count)
   if count == 0 { return }
 
-  @surplus = none
+  @held = none
   @ledger.send(from, count)
 }
 
@@ -343,7 +343,7 @@ pub fn Router.change(edit self, list: [Change]) fails ChangeError {
   if list.is_empty() { return }
 
   (next_ledger, next_wiring) = changes.carry_out(list, @ledger, @wiring)
-  @surplus = none
+  @held = none
   @pockets = Pockets.new(next_ledger.network)
   @ledger = next_ledger
   @wiring = next_wiring
@@ -363,31 +363,30 @@ inline fn Router.move_all(edit self, pace: Pace, edit budget: Budget) -> Bool fa
 
   claim if fails { @ledger.meets_limit_within(budget.left) }
 
-  if @surplus is none {
+  if @held is none {
     if not @move_stage(pace, edit budget) { return false }
-    @surplus = @pockets.hold_surplus(@ledger.census.places)
+    @held = @pockets.hold_unadmitted(@ledger.census.places)
   }
 
   if not @move_stage(pace, edit budget) { return false }
 
-  proof @pockets.surplus_is_trapped(@surplus else [], @ledger)
-  @surplus = none
+  proof @pockets.held_are_trapped(@held else [], @ledger)
+  @held = none
   true
 }
 
 // The same, for just the stage that the run is in.
 inline fn Router.move_stage(edit self, pace: Pace, edit budget: Budget) -> Bool fails MoveError {
   claim @ledger.has_same_releases(old @ledger)
-  claim identical(@pockets, old @pockets) and @surplus == old @surplus
+  claim identical(@pockets, old @pockets) and @held == old @held
   claim budget.has_spent(old budget, @ledger.moves() - (old @ledger).moves())
   claim if succeeds {
-    result == @ledger.has_stopped(@surplus else @pockets.hold_all())
-      and (result or budget.is_spent())
+    result == @ledger.has_stopped(@held else @pockets.hold_all()) and (result or budget.is_spent())
   }
 
   claim if fails { @ledger.meets_limit_within(budget.left) }
 
-  held: [Int] = @surplus else @pockets.hold_all()
+  held: [Int] = @held else @pockets.hold_all()
   filled_before = @ledger.census.fill_order.size
   ending = move_at_pace(edit @ledger, held, @pockets, pace, edit budget) catch moves.Overflow(_) {
     fail :count_too_large
@@ -426,10 +425,10 @@ inline fn move_at_pace(
 
   // However it ends, tokens that were too many for a pocket still are.
   spec before = (old ledger).census.places
-  claim if pockets.fit(ledger.network, before) and pockets.holds_only_surplus(before, held) {
-    pockets.holds_only_surplus(ledger.census.places, held)
+  claim if pockets.fit(ledger.network, before) and pockets.admits_enough(before, held) {
+    pockets.admits_enough(ledger.census.places, held)
   } by {
-    pockets.stays_surplus(held, old ledger, ledger)
+    pockets.still_admits_enough(held, old ledger, ledger)
   }
 
   if moves.are_done(ledger, held) { return :moved }

@@ -140,12 +140,12 @@ internal fn Pockets.hold_all(self) -> List<Int> {
   @pocket_of.map(pocket => if pocket is none { 0 } else { endless })
 }
 
-// For each node, how many of its moving tokens its pocket has no room for. The room goes first to
-// the tokens at the nodes with the lowest numbers.
-internal fn Pockets.hold_surplus(self, places: [Place]) -> List<Int> {
+// For each node, how many of its moving tokens its pocket has no room for. The others are admitted
+// to its room, beginning with those at the nodes with the lowest numbers.
+internal fn Pockets.hold_unadmitted(self, places: [Place]) -> List<Int> {
   proved require places.size == @pocket_of.size and every place in places { place.is_sound() }
   proved require every node, place in places { @pocket_of[node] is none or not place.absorbs }
-  claim @holds_only_surplus(places, result)
+  claim @admits_enough(places, result)
 
   // Several places could together have more room than an Int can count.
   var room = List.filled(@count(), i128(0))
@@ -177,7 +177,7 @@ internal fn Pockets.hold_surplus(self, places: [Place]) -> List<Int> {
 }
 
 // Whether tokens are held only in pockets, and only where the others are enough to fill the pocket.
-internal spec fn Pockets.holds_only_surplus(self, places: [Place], held: [Int]) -> Bool {
+internal spec fn Pockets.admits_enough(self, places: [Place], held: [Int]) -> Bool {
   held.size == places.size and @pocket_of.size == places.size and every node, count in held {
     count == 0
       or (count > 0

@@ -3,10 +3,10 @@
 part of traps
 
 // Once all the other tokens have stopped, the ones that were held are trapped.
-internal proof fn Pockets.surplus_is_trapped(self, held: [Int], ledger: Ledger) {
+internal proof fn Pockets.held_are_trapped(self, held: [Int], ledger: Ledger) {
   spec (network, places) = (ledger.network, ledger.census.places)
 
-  require @fit(network, places), @holds_only_surplus(places, held), ledger.has_stopped(held)
+  require @fit(network, places), @admits_enough(places, held), ledger.has_stopped(held)
 
   claim every node, place in places {
     place.moving == 0 or not reach.can_rest(network, places, node)
@@ -33,12 +33,12 @@ proof fn Pockets.fills_up(self, pocket: Int, held: [Int], ledger: Ledger) {
 }
 
 // Tokens that were too many for a pocket still are after any moves.
-internal proof fn Pockets.stays_surplus(self, held: [Int], before: Ledger, after: Ledger) {
+internal proof fn Pockets.still_admits_enough(self, held: [Int], before: Ledger, after: Ledger) {
   spec (was, now) = (before.census.places, after.census.places)
 
-  require @fit(before.network, was), @holds_only_surplus(was, held), after.follows(before)
+  require @fit(before.network, was), @admits_enough(was, held), after.follows(before)
 
-  claim @holds_only_surplus(now, held)
+  claim @admits_enough(now, held)
 
   prove every pocket in 0..@unfilled.size {
     @excess(pocket, now, held) >= @excess(pocket, was, held)

@@ -54,7 +54,7 @@ pub fn Model.run_singly(edit self) {
 
 pub fn Model.run_in_batches(edit self) {
   @gather()
-  held = @held.take() else @surpluses()
+  held = @held.take() else @unadmitted()
   @send_all_but(held, List.filled(@nodes.size, false))
 }
 
@@ -76,7 +76,7 @@ pub fn Model.catch_up(edit self, departures: [Int]) {
   if @held is none {
     var gathered = copy self
     gathered.gather()
-    if gathered.moves() <= departures.sum() { @held = gathered.surpluses() }
+    if gathered.moves() <= departures.sum() { @held = gathered.unadmitted() }
   }
 
   nodes = List.filled_by(@nodes.size, at => at)
@@ -135,10 +135,10 @@ fn Model.search_back(self, at: Int, edit seen: List<Int>, edit finished: List<In
   finished.push(at)
 }
 
-fn Model.surpluses(self) -> List<Int> { List.filled_by(@nodes.size, at => @surplus(at)) }
+fn Model.unadmitted(self) -> List<Int> { List.filled_by(@nodes.size, at => @unadmitted_at(at)) }
 
 // How many of the tokens at a node of a pocket are too many, once those at lower nodes have room.
-fn Model.surplus(self, at: Int) -> Int {
+fn Model.unadmitted_at(self, at: Int) -> Int {
   pocket = @reach(at)
   room = pocket.sum(to => if @nodes[to].role is :settle(size) { size - @resting[to] } else { 0 })
   wanted = pocket.filter(to => to <= at).sum(to => @moving[to])
