@@ -285,14 +285,9 @@ internal spec fn Ledger.has_stopped(self, held: [Int]) -> Bool {
 internal spec fn Ledger.moves(self) -> Int { @departures.sum() }
 
 // Whether some node can't send its moving tokens, or `most` of them if it has more, without passing
-// max_count.
-internal spec fn Ledger.meets_limit_within(self, most: Int) -> Bool {
+// max_count. No node has more tokens than that, so a `most` of max_count means all of them.
+internal spec fn Ledger.would_pass_max_count(self, most: Int) -> Bool {
   any node, place in @census.places { @departures[node] + min(place.moving, most) > max_count }
-}
-
-// Whether some node can't send all of its moving tokens without passing max_count.
-internal spec fn Ledger.has_met_limit(self) -> Bool {
-  any node, place in @census.places { @departures[node] + place.moving > max_count }
 }
 
 // Whether two ledgers are for the same network, began with the same departures, and have had as

@@ -27,7 +27,7 @@ internal inline fn singly(edit ledger: Ledger, held: [Int], edit budget: Budget)
   claim ledger.has_same_releases(old ledger) and ledger.follows(old ledger)
   claim budget.has_spent(old budget, ledger.moves() - (old ledger).moves())
   claim if succeeds { budget.is_spent() or ledger.has_stopped(held) }
-  claim if fails { ledger.meets_limit_within(budget.left) }
+  claim if fails { ledger.would_pass_max_count(budget.left) }
 
   for start in 0..held.size {
     while spare(ledger, held, start) > 0 {
@@ -54,7 +54,7 @@ internal inline fn singly_to_end(edit ledger: Ledger, held: [Int], edit budget: 
   claim ledger.has_same_releases(old ledger) and ledger.follows(old ledger)
   claim budget.has_spent(old budget, ledger.moves() - (old ledger).moves())
   claim if succeeds and result { ledger.has_stopped(held) }
-  claim if fails { ledger.meets_limit_within(budget.left) }
+  claim if fails { ledger.would_pass_max_count(budget.left) }
 
   // Only max_count could stop this run, and half that many single moves would take over a century.
   // So it can do without a copy.
@@ -81,7 +81,7 @@ internal inline fn in_batches(edit ledger: Ledger, held: [Int], groups: Groups, 
   claim ledger.has_same_releases(old ledger) and ledger.follows(old ledger)
   claim budget.has_spent(old budget, ledger.moves() - (old ledger).moves())
   claim if succeeds { budget.is_spent() or ledger.has_stopped(held) }
-  claim if fails { ledger.meets_limit_within(budget.left) }
+  claim if fails { ledger.would_pass_max_count(budget.left) }
 
   // The nodes from `next` on in the groups' order count as queued, so tokens wait there for them.
   var is_queued = List.filled(held.size, true), queue = Deque<u32>(), next = 0

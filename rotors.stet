@@ -199,7 +199,7 @@ pub fn Router.launch(edit self, source: Int) -> Outcome fails MoveError {
     walk.leads(@ledger.network, (old @ledger).recent(), source, @ledger.recent(), result.node())
   }
 
-  // It's refused as a release would be, or else fails only at the limit.
+  // It's refused as a release would be, or else fails only at max_count.
   claim if not @network().has(source) or (old self).released() == max_count {
     fails and identical(self, old self)
   } else {
@@ -253,7 +253,7 @@ pub spec fn Router.has_launched(self, before: Router, outcome: Outcome) -> Bool 
 // it fails, and keeps the moves that it has made.
 pub fn Router.run(edit self, pace: Pace = :in_batches) fails MoveError {
   claim @ledger.has_same_releases(old @ledger)
-  claim if succeeds { @has_finished() } else { @ledger.has_met_limit() }
+  claim if succeeds { @has_finished() } else { @ledger.would_pass_max_count(max_count) }
   claim if pace != :in_one_leap or not old @knows_fill_order {
     @knows_fill_order == old @knows_fill_order
   }
@@ -275,7 +275,7 @@ pub fn Router.run_for(edit self, limit: Int, pace: Pace = :in_batches) -> Progre
   } else {
     made = @ledger.moves() - (old @ledger).moves()
     0 <= made <= limit
-      and if succeeds { result.moves == made } else { @ledger.meets_limit_within(limit - made) }
+      and if succeeds { result.moves == made } else { @ledger.would_pass_max_count(limit - made) }
   }
 
   claim if succeeds and result.is_finished { @has_finished() }
@@ -361,7 +361,7 @@ inline fn Router.move_all(edit self, pace: Pace, edit budget: Budget) -> Bool fa
     if result { @has_finished() } else { budget.is_spent() and @moving() > 0 }
   }
 
-  claim if fails { @ledger.meets_limit_within(budget.left) }
+  claim if fails { @ledger.would_pass_max_count(budget.left) }
 
   if @held is none {
     if not @move_stage(pace, edit budget) { return false }
@@ -384,7 +384,7 @@ inline fn Router.move_stage(edit self, pace: Pace, edit budget: Budget) -> Bool 
     result == @ledger.has_stopped(@held else @pockets.hold_all()) and (result or budget.is_spent())
   }
 
-  claim if fails { @ledger.meets_limit_within(budget.left) }
+  claim if fails { @ledger.would_pass_max_count(budget.left) }
 
   held: [Int] = @held else @pockets.hold_all()
   filled_before = @ledger.census.fill_order.size
@@ -421,7 +421,7 @@ inline fn move_at_pace(
       and (result != :cut_short or budget.is_spent())
   }
 
-  claim if fails { ledger.meets_limit_within(budget.left) }
+  claim if fails { ledger.would_pass_max_count(budget.left) }
 
   // However it ends, tokens that were too many for a pocket still are.
   spec before = (old ledger).census.places

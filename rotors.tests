@@ -189,7 +189,7 @@ test "the largest batch is shared out exactly" {
   expect router.absorbed() == third + 1 and router.moving() == 2 * third - 1
 }
 
-test "no way of moving takes a node's departures past the limit" {
+test "no way of moving takes a node's departures past max_count" {
   var router = Router.new(Network.new([Node { exits: [0, 1] }, Node { role: :absorb }]))
   router.release(0, max_count - 1)
   router.send(0, max_count - 1)
@@ -293,7 +293,7 @@ test "a batch fills places an exit at a time, beginning at the rotor" {
   expect sent.fill_order() == [2, 1] and stepped.fill_order() == [1, 2]
 }
 
-test "a run can reach the limit, and one that would pass it keeps the moves that it has made" {
+test "a run can reach max_count, and one that would pass it keeps the moves that it has made" {
   var router =
     Router.new(Network.new([Node { exits: [0, 1] }, Node { role: :absorb }, Node { exits: [0] }]))
 

@@ -104,7 +104,7 @@ test "a role is refused for a node that doesn't exist, for negative room and for
 expect "{ChangeError { index: 1, reason: :is_sink(2) }}"
   == "the change at index 1 is refused: node 2 is a sink, so it can't be given another role"
 
-test "the limits cover a router's whole life" {
+test "max_count covers a router's whole life" {
   var router = Router.new(Network.new([Node { exits: [0, 1] }, Node { role: :absorb }]))
   router.release(0, max_count / 2)
   router.run()

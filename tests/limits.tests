@@ -104,7 +104,7 @@ test "a leap that ends within its limit still leaps, and counts the moves that i
   expect router.fill_order() fails rotors.OrderSkipped {}
 }
 
-test "a run fails at a count's limit only if the moves that it has left would pass it" {
+test "a run fails at max_count only if the moves that it has left would pass it" {
   var router = Router.new(Network.new([Node { exits: [0, 1] }, Node { role: :absorb }]))
   router.release(0, max_count)
   router.send(0, max_count - 3)
@@ -258,7 +258,7 @@ test "a run stops in the same place at every pace" {
   expect other.resting_at(2) == 0 and other.resting_at(3) == 2
 }
 
-test "a run that fails at a count's limit stops in the same place at every pace" {
+test "a run that fails at max_count stops in the same place at every pace" {
   // Node 1 has all but one of its departures behind it.
   var batched =
     Router.new(Network.new([Node { exits: [1] }, Node { exits: [1, 2] }, Node { role: :absorb }]))
