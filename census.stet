@@ -12,6 +12,7 @@ internal fn Place.has_room(self) -> Bool { @absorbs or @resting < @capacity }
 // How many more tokens can settle here. It's not for a sink.
 internal fn Place.room(self) -> Int { @capacity - @resting }
 
+// Whether this belongs in the fill order. Unlike `is_full`, it's false where there never was room.
 internal fn Place.has_filled(self) -> Bool { @capacity > 0 and @resting == @capacity }
 
 // Whether no more tokens can rest here. Claims use this, so that they don't trust `has_room`.

@@ -190,8 +190,8 @@ fn Draft.make(edit self, change: Change, wiring: Wiring) fails Refusal {
   claim @extends(wiring) and @places.size == old @places.size
   claim every node, place in @places { place.tokens() == (old @places)[node].tokens() }
   claim if succeeds and change is :set_role(node, role) {
-    is_full = role is :settle(room) and 0 < room <= @places[node].tokens()
-    @fill_order() == refills.reordered((old self).fill_order(), node, is_full)
+    has_filled = role is :settle(room) and 0 < room <= @places[node].tokens()
+    @fill_order() == refills.reordered((old self).fill_order(), node, has_filled)
   } else {
     @fill_order() == (old self).fill_order()
   }

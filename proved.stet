@@ -91,8 +91,8 @@ pub proof fn trapped_tokens_stay(now: Router, later: Router) {
     later.moving_at(node) - now.moving_at(node)
   }) >= 0
 
-  spec group = reach.hopeless(now.ledger.network, now.ledger.census.places)
-  reach.hopeless_is_trap(now.ledger.network, now.ledger.census.places)
+  spec group = reach.cannot_rest(now.ledger.network, now.ledger.census.places)
+  reach.cannot_rest_is_trap(now.ledger.network, now.ledger.census.places)
   closed_groups.keeps_its_tokens(group, now.ledger, later.ledger)
   sum_same(
     nodes,

@@ -38,8 +38,8 @@ internal spec fn is_trap(network: Network, places: [Place], group: [Bool]) -> Bo
   }
 }
 
-// A flag for each node, which is set if no token there can come to rest.
-internal spec fn hopeless(network: Network, places: [Place]) -> List<Bool> {
+// A flag for each node, which is set if no token there can come to rest as the places now stand.
+internal spec fn cannot_rest(network: Network, places: [Place]) -> List<Bool> {
   range_list(0, places.size).map(node => not can_rest(network, places, node))
 }
 
@@ -128,9 +128,9 @@ proof fn shows_rest(network: Network, places: [Place], node: Int, steps: Steps) 
   claim if rests_within(network, places, node, steps.count) { can_rest(network, places, node) }
 }
 
-internal proof fn hopeless_is_trap(network: Network, places: [Place]) {
+internal proof fn cannot_rest_is_trap(network: Network, places: [Place]) {
   require places.size == network.node_count()
-  claim is_trap(network, places, hopeless(network, places))
+  claim is_trap(network, places, cannot_rest(network, places))
 
   prove every node in 0..places.size {
     can_rest(network, places, node)

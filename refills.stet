@@ -3,29 +3,29 @@
 
 import ./census { Place }
 
-spec fn is_full(places: [Place], node: Int) -> Bool {
+spec fn has_filled(places: [Place], node: Int) -> Bool {
   0 <= node < places.size and places[node].has_filled()
 }
 
 // The places in `filled` that are full now, each at the last position that it has there.
 internal spec fn tidied(filled: [Int], places: [Place]) -> List<Int> {
-  claim every node in result { is_full(places, node) }
-  claim every node in filled { not is_full(places, node) or result.has(node) }
+  claim every node in result { has_filled(places, node) }
+  claim every node in filled { not has_filled(places, node) or result.has(node) }
 
   node = filled.first() else return []
   rest = tidied(filled[1..], places)
-  if is_full(places, node) and not filled[1..].has(node) { [node] + rest } else { rest }
+  if has_filled(places, node) and not filled[1..].has(node) { [node] + rest } else { rest }
 }
 
 // The rule for one change. A place that's full before and after keeps its position, one that's no
 // longer full leaves the order, and one that has become full joins its end.
-internal spec fn reordered(order: [Int], node: Int, is_now_full: Bool) -> List<Int> {
-  if not is_now_full { return order.filter(other => other != node) }
+internal spec fn reordered(order: [Int], node: Int, has_now_filled: Bool) -> List<Int> {
+  if not has_now_filled { return order.filter(other => other != node) }
   if order.has(node) { order } else { order + [node] }
 }
 
 internal proof fn is_already_tidy(order: [Int], places: [Place]) {
-  require every node in order { is_full(places, node) and order.count_of(node) <= 1 }
+  require every node in order { has_filled(places, node) and order.count_of(node) <= 1 }
   decreases order.size
   claim tidied(order, places) == order
 
@@ -48,9 +48,9 @@ internal proof fn one_change(filled: [Int], places: [Place], node: Int, place: P
 }
 
 proof fn joining(filled: [Int], before: [Place], after: [Place], node: Int) {
-  require is_full(after, node), not is_full(before, node)
+  require has_filled(after, node), not has_filled(before, node)
   require every other in filled {
-    other == node or is_full(after, other) == is_full(before, other)
+    other == node or has_filled(after, other) == has_filled(before, other)
   }
 
   decreases filled.size
@@ -60,9 +60,9 @@ proof fn joining(filled: [Int], before: [Place], after: [Place], node: Int) {
 }
 
 proof fn leaving(filled: [Int], before: [Place], after: [Place], node: Int) {
-  require not is_full(after, node)
+  require not has_filled(after, node)
   require every other in filled {
-    other == node or is_full(after, other) == is_full(before, other)
+    other == node or has_filled(after, other) == has_filled(before, other)
   }
 
   decreases filled.size

@@ -41,17 +41,21 @@ internal proof fn end_alike(a: Ledger, b: Ledger) {
   prove a.census.places.map(place => if place.absorbs { place.resting } else { 0 })
     == b.census.places.map(place => if place.absorbs { place.resting } else { 0 })
   prove a.census.moving == b.census.moving
-  loses_same_hope(a, b)
-  loses_same_hope(b, a)
+  fuller_rests_from_no_more(a, b)
+  fuller_rests_from_no_more(b, a)
 }
 
-proof fn loses_same_hope(a: Ledger, b: Ledger) {
+proof fn fuller_rests_from_no_more(a: Ledger, b: Ledger) {
   require a.has_same_releases(b)
   require every node, place in a.census.places { place.resting <= b.census.places[node].resting }
   claim every node in 0..a.network.node_count() { can_rest(a, node) or not can_rest(b, node) }
 
-  reach.hopeless_is_trap(a.network, a.census.places)
-  reach.none_rests_in_trap(b.network, b.census.places, reach.hopeless(a.network, a.census.places))
+  reach.cannot_rest_is_trap(a.network, a.census.places)
+  reach.none_rests_in_trap(
+    b.network,
+    b.census.places,
+    reach.cannot_rest(a.network, a.census.places),
+  )
 }
 
 proof fn is_never_behind(finished: Ledger, other: Ledger) {
@@ -65,9 +69,9 @@ proof fn is_never_behind(finished: Ledger, other: Ledger) {
         or (finished.census.moving > 0 and not can_rest(finished, node)))
   }
 
-  reach.hopeless_is_trap(network, places)
+  reach.cannot_rest_is_trap(network, places)
   spec trap = if finished.census.moving > 0 {
-    reach.hopeless(network, places)
+    reach.cannot_rest(network, places)
   } else {
     places.map(_ => false)
   }

@@ -107,11 +107,11 @@ fn labels_of(network: Network, groups: Groups) -> (List<u32>, Size) {
   claim result.0.size == network.node_count()
 
   can_rest = could_ever_rest(network)
-  hopeless = u32(groups.count)
+  could_never_rest = u32(groups.count)
   labels = List.filled_by(can_rest.size, node => if can_rest[node] {
     groups.labels[node]
   } else {
-    hopeless
+    could_never_rest
   })
 
   (labels, groups.count + 1)
