@@ -1,6 +1,6 @@
 // Laws about more than one Router. This file is only here for its proofs.
 
-import ./closed_groups
+import ./closed_sets
 import ./reach
 import ./rotors { Pace, Router }
 import ./same_end
@@ -91,12 +91,12 @@ pub proof fn trapped_tokens_stay(now: Router, later: Router) {
     later.moving_at(node) - now.moving_at(node)
   }) >= 0
 
-  spec group = reach.cannot_rest(now.ledger.network, now.ledger.census.places)
+  spec trap = reach.cannot_rest(now.ledger.network, now.ledger.census.places)
   reach.cannot_rest_is_trap(now.ledger.network, now.ledger.census.places)
-  closed_groups.keeps_its_tokens(group, now.ledger, later.ledger)
+  closed_sets.keeps_its_tokens(trap, now.ledger, later.ledger)
   sum_same(
     nodes,
     node => if now.can_rest_from(node) { 0 } else { later.moving_at(node) - now.moving_at(node) },
-    node => closed_groups.gain(group, now.ledger.census.places, later.ledger.census.places, node),
+    node => closed_sets.gain(trap, now.ledger.census.places, later.ledger.census.places, node),
   )
 }

@@ -22,19 +22,19 @@ spec fn rests_within(network: Network, places: [Place], node: Int, steps: Int) -
   steps > 0 and any to in network.exits(node) { rests_within(network, places, to, steps - 1) }
 }
 
-// Whether no exit leads out of a group of nodes.
-internal spec fn is_closed(network: Network, group: [Bool]) -> Bool {
-  group.size == network.node_count() and every node, is_member in group {
+// Whether no exit leads out of a set of nodes.
+internal spec fn is_closed(network: Network, members: [Bool]) -> Bool {
+  members.size == network.node_count() and every node, is_member in members {
     if is_member {
-      every to in network.exits(node) { group[to] }
+      every to in network.exits(node) { members[to] }
     }
   }
 }
 
-// Whether a group of nodes has no way out and no room.
-internal spec fn is_trap(network: Network, places: [Place], group: [Bool]) -> Bool {
-  is_closed(network, group) and places.size == group.size and every node, place in places {
-    if group[node] { place.is_full() }
+// Whether a set of nodes has no way out and no room.
+internal spec fn is_trap(network: Network, places: [Place], members: [Bool]) -> Bool {
+  is_closed(network, members) and places.size == members.size and every node, place in places {
+    if members[node] { place.is_full() }
   }
 }
 
@@ -141,23 +141,23 @@ internal proof fn cannot_rest_is_trap(network: Network, places: [Place]) {
   }
 }
 
-internal proof fn none_rests_in_trap(network: Network, places: [Place], group: [Bool]) {
-  require is_trap(network, places, group)
-  claim every node, is_member in group {
+internal proof fn none_rests_in_trap(network: Network, places: [Place], members: [Bool]) {
+  require is_trap(network, places, members)
+  claim every node, is_member in members {
     if is_member { not can_rest(network, places, node) }
   } by {
     prove every steps: Steps { not rests_within(network, places, node, steps.count) } by {
-      none_rests_within(network, places, group, steps.count)
+      none_rests_within(network, places, members, steps.count)
     }
   }
 }
 
-proof fn none_rests_within(network: Network, places: [Place], group: [Bool], steps: Int) {
-  require is_trap(network, places, group)
+proof fn none_rests_within(network: Network, places: [Place], members: [Bool], steps: Int) {
+  require is_trap(network, places, members)
   decreases steps
-  claim every node, is_member in group {
+  claim every node, is_member in members {
     if is_member { not rests_within(network, places, node, steps) }
   }
 
-  if steps > 0 { none_rests_within(network, places, group, steps - 1) }
+  if steps > 0 { none_rests_within(network, places, members, steps - 1) }
 }

@@ -13,7 +13,7 @@
 part proofs/traps
 
 import ./census { Census, Place }
-import ./closed_groups
+import ./closed_sets
 import ./groups { Groups }
 import ./ledger { Ledger, endless }
 import ./network { Network }
@@ -60,26 +60,28 @@ internal fn Pockets.new(network: Network) -> Pockets {
   }
 
   groups = Groups.new(network)
-  (labels, group_count) = labels_of(network, groups)
-  var is_open = List.filled(group_count, false)
-  for node, label in labels {
-    invariant every done in 0..node { is_open[labels[done]] or is_enclosed(network, labels, done) }
+  (regions, region_count) = regions_of(network, groups)
+  var has_way_out = List.filled(region_count, false)
+  for node, region in regions {
+    invariant every done in 0..node {
+      has_way_out[regions[done]] or is_enclosed(network, regions, done)
+    }
 
-    if network.role(node) == :absorb or network.exits(node).any(to => labels[to] != label) {
-      is_open[label] = true
+    if network.role(node) == :absorb or network.exits(node).any(to => regions[to] != region) {
+      has_way_out[region] = true
     }
   }
 
-  // The groups that aren't open are the pockets.
+  // The regions with no way out are the pockets. A sink counts as a way out.
   var numbers = List<u32?>(), unfilled = List<List<u32>>()
-  for label in 0..is_open.size {
-    invariant numbers.size == label
+  for region in 0..has_way_out.size {
+    invariant numbers.size == region
     invariant every members in unfilled { members.is_empty() }
     invariant every done, pocket in numbers {
-      if pocket is some(number) { number < unfilled.size and not is_open[done] }
+      if pocket is some(number) { number < unfilled.size and not has_way_out[done] }
     }
 
-    if is_open[label] {
+    if has_way_out[region] {
       numbers.push(none)
     } else {
       numbers.push(u32(unfilled.size))
@@ -87,7 +89,7 @@ internal fn Pockets.new(network: Network) -> Pockets {
     }
   }
 
-  pocket_of = labels.map(label => numbers[label])
+  pocket_of = regions.map(region => numbers[region])
   for node, pocket in pocket_of {
     invariant every done in 0..node {
       if pocket_of[done] is some(number) {
@@ -101,20 +103,20 @@ internal fn Pockets.new(network: Network) -> Pockets {
   Pockets { groups, pocket_of, unfilled }
 }
 
-// Returns a label for each node, and a number that they're all below. Nodes share a label if they
-// lead to each other, or if no token could ever rest from either.
-fn labels_of(network: Network, groups: Groups) -> (List<u32>, Size) {
+// Returns each node's region, and a number that they're all below. A region is what may be a
+// pocket: one of the groups, or else all of the nodes from which no token could ever rest.
+fn regions_of(network: Network, groups: Groups) -> (List<u32>, Size) {
   claim result.0.size == network.node_count()
 
   can_rest = could_ever_rest(network)
   could_never_rest = u32(groups.count)
-  labels = List.filled_by(can_rest.size, node => if can_rest[node] {
+  regions = List.filled_by(can_rest.size, node => if can_rest[node] {
     groups.labels[node]
   } else {
     could_never_rest
   })
 
-  (labels, groups.count + 1)
+  (regions, groups.count + 1)
 }
 
 // For each node, whether a token there could come to rest if every place were empty.
@@ -123,12 +125,12 @@ fn could_ever_rest(network: Network) -> List<Bool> {
   reach.can_reach_rest(network, empty.places)
 }
 
-// Whether a node isn't a sink, and its exits all stay in its own group.
-spec fn is_enclosed(network: Network, labels: [u32], node: Int) -> Bool {
+// Whether a node isn't a sink, and its exits all stay in its own region.
+spec fn is_enclosed(network: Network, regions: [u32], node: Int) -> Bool {
   network.has(node)
-    and labels.size == network.node_count()
+    and regions.size == network.node_count()
     and network.role(node) != :absorb
-    and every to in network.exits(node) { labels[to] == labels[node] }
+    and every to in network.exits(node) { regions[to] == regions[node] }
 }
 
 internal fn Pockets.count(self) -> Size { @unfilled.size }

@@ -60,12 +60,12 @@ proof fn Pockets.keeps_excess(self, pocket: Int, held: [Int], before: Ledger, af
 
   claim @excess(pocket, now, held) >= @excess(pocket, was, held)
 
-  spec group = @members(pocket)
-  closed_groups.keeps_its_tokens(group, before, after)
+  spec members = @members(pocket)
+  closed_sets.keeps_its_tokens(members, before, after)
   sums_compare(
     was.size,
     node => @room_at(pocket, now, node),
-    node => closed_groups.gain(group, was, now, node),
+    node => closed_sets.gain(members, was, now, node),
     node => @room_at(pocket, was, node),
     node => @admitted_at(pocket, was, held, node),
     node => @admitted_at(pocket, now, held, node),

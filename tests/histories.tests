@@ -28,7 +28,7 @@ fn draw_nodes(edit rng: Rng, shape: Shape) -> List<Node> {
     match shape {
       :tangled => nodes[from].exits.push(to)
 
-      // No link leads back to an earlier group of three, which makes for several pockets.
+      // No link leads back to an earlier block of three, which makes for several pockets.
       :downhill => nodes[from].exits.push(min(max(to / 3, from / 3) * 3 + to % 3, size - 1))
       :two_way => {
         nodes[from].exits.push(to)

@@ -1,6 +1,6 @@
-// Why a group of nodes with no way out never loses a token. Nothing here is compiled.
+// Why a set of nodes with no way out never loses a token. Nothing here is compiled.
 //
-// Each token that leaves a member arrives at a member, so the group's arrivals make up for all of
+// Each token that leaves a member arrives at a member, so the set's arrivals make up for all of
 // its departures.
 
 import ./census { Place }
@@ -9,28 +9,31 @@ import ./network { Network }
 import ./no_cycles
 import ./reach { is_closed }
 
-// How many more tokens are on a node than before, or 0 if it isn't in the group.
-internal spec fn gain(group: [Bool], before: [Place], after: [Place], node: Int) -> Int {
-  if not 0 <= node < min(group.size, min(before.size, after.size)) or not group[node] { return 0 }
+// How many more tokens are on a node than before, or 0 if it isn't in the set.
+internal spec fn gain(members: [Bool], before: [Place], after: [Place], node: Int) -> Int {
+  if not 0 <= node < min(members.size, min(before.size, after.size)) or not members[node] {
+    return 0
+  }
+
   after[node].tokens() - before[node].tokens()
 }
 
-internal proof fn keeps_its_tokens(group: [Bool], before: Ledger, after: Ledger) {
-  require after.follows(before), is_closed(before.network, group)
+internal proof fn keeps_its_tokens(members: [Bool], before: Ledger, after: Ledger) {
+  require after.follows(before), is_closed(before.network, members)
 
-  spec nodes = range_list(0, group.size)
-  claim nodes.sum(node => gain(group, before.census.places, after.census.places, node)) >= 0
+  spec nodes = range_list(0, members.size)
+  claim nodes.sum(node => gain(members, before.census.places, after.census.places, node)) >= 0
 
   spec span = Span {
     network: before.network,
-    group,
+    members,
     before: before.recent(),
     after: after.recent(),
   }
 
   prove every to in nodes {
     span.passed_to(to) - span.passed_by(to)
-      <= gain(group, before.census.places, after.census.places, to)
+      <= gain(members, before.census.places, after.census.places, to)
   } by {
     passes_all(span, to)
     passed_arrive(span, to)
@@ -39,13 +42,13 @@ internal proof fn keeps_its_tokens(group: [Bool], before: Ledger, after: Ledger)
   passing_balances(span)
 }
 
-// A group, and every node's departures at two times.
-spec data Span { network: Network, group: List<Bool>, before: List<Int>, after: List<Int> }
+// A set's members, and every node's departures at two times.
+spec data Span { network: Network, members: List<Bool>, before: List<Int>, after: List<Int> }
 
-spec fn Span.nodes(self) -> List<Int> { range_list(0, @group.size) }
+spec fn Span.nodes(self) -> List<Int> { range_list(0, @members.size) }
 
 spec fn Span.has(self, node: Int) -> Bool {
-  0 <= node < min(@group.size, min(@before.size, @after.size)) and @group[node]
+  0 <= node < min(@members.size, min(@before.size, @after.size)) and @members[node]
 }
 
 // How many tokens left a member between the two times.
@@ -72,9 +75,9 @@ spec fn Span.passed_by(self, from: Int) -> Int { @nodes().sum(to => @passed(from
 spec fn Span.passed_to(self, to: Int) -> Int { @nodes().sum(from => @passed(from, to)) }
 
 spec fn Span.is_sound(self) -> Bool {
-  is_closed(@network, @group)
-    and @before.size == @group.size
-    and @after.size == @group.size
+  is_closed(@network, @members)
+    and @before.size == @members.size
+    and @after.size == @members.size
     and every node, count in @after {
       0 <= @before[node] <= count and (count == 0 or not @network.exits(node).is_empty())
     }
