@@ -8,6 +8,11 @@ import ./network { Network }
 // the error token by token.
 const tolerance = 10.0
 
+// Rounding errs by about epsilon times all the fluid that has been moved. A sweep that moves no
+// more than this many times that is taken for noise. The margin is wide, since stopping early costs
+// only another estimate, and missing the noise would never stop.
+const noise_margin = 1000.0
+
 // Whether every link has one that goes back, apart from links to and from nodes that `is_end`
 // marks. `flow` is only known to converge if so.
 internal fn is_two_way(network: Network, is_end: [Bool]) -> Bool {
@@ -30,7 +35,7 @@ internal fn is_two_way(network: Network, is_end: [Bool]) -> Bool {
 
 // `changes` is how much more each node has to send, or less if it's negative. If it isn't precise,
 // floats ran out of digits, and a second estimate of what's left will do better.
-internal data Estimate { changes: List<F64>, is_precise: Bool, sweeps: F64 }
+internal data Estimate { changes: List<F64>, is_precise: Bool, spent_sweeps: F64 }
 
 // Finds the changes that leave no node with a surplus, and none that sends with a shortfall.
 // `counts` is what each has sent so far. It gives up and returns none if they add up to more than
@@ -64,8 +69,10 @@ internal fn flow(
     is_precise = sweeps >= min_sweeps and moved <= damping * F64(senders) * tolerance
 
     // Rounding makes up a little fluid, which would flow round a full pocket forever.
-    is_noise = moved * damping <= 1000.0 * F64.epsilon() * moved_in_all
-    if is_precise or is_noise { return Estimate { changes, is_precise, sweeps } }
+    is_noise = moved * damping <= noise_margin * F64.epsilon() * moved_in_all
+    if is_precise or is_noise {
+      return Estimate { changes, is_precise, spent_sweeps: sweeps }
+    }
   }
 }
 

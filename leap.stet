@@ -7,6 +7,7 @@
 import ./budget { Budget }
 import ./estimate
 import ./ledger { Ledger, endless, max_count }
+import ./meter { Meter }
 import ./network { Network }
 import ./rotor
 import ./traps { Pockets }
@@ -17,6 +18,9 @@ const max_estimates = 4
 // An estimate can overshoot on its way to the answer, by about a tenth on a lattice. So a plan is
 // given up only once it has this many times the moves that the budget allows.
 const headroom = 4.0
+
+// An estimate takes about this many sweeps to notice a layer of even one token on each node.
+const sweeps_to_notice_layer = 20.0
 
 // Moves that are being tried out. Unlike a Ledger, it can send tokens that a node doesn't have, and
 // take moves back.
@@ -33,11 +37,14 @@ internal type Plan {
   ceiling: F64,
 }
 
-// A plan has passed its ceiling, so the run is all but sure to be cut short.
-internal data TooFar {}
+// Why a plan was given up.
+internal type GiveUp =
+  | too_far    // It has passed its ceiling, so the run is all but sure to be cut short.
+  | too_large  // An estimate for one node is over max_count.
 
-// A correction was given up, after as much work as this many sweeps of an estimate.
-internal data TooRough { sweeps: F64 }
+// How a correction ended. One that was too slow was stopped after the time of that many sweeps,
+// since a better estimate would be quicker. The plan goes on from where it got to.
+type Correction = done | too_slow(F64)
 
 // Starts with no moves. `held` is how many moving tokens are to be left standing at each node.
 internal fn Plan.new(ledger: Ledger, held: [Int], budget: Budget) -> Plan {
@@ -77,39 +84,41 @@ internal inline fn Plan.adjust(
   }
 }
 
-// Finds the exact answer on a two-way network, and returns the ranks that Ledger.leap asks for. It
-// gives up and returns none if an estimate is over max_count.
+// Finds the exact answer on a two-way network, and returns the ranks that Ledger.leap asks for.
 //
 // An estimate can't tell whether the tokens that it leaves have far to go, but a correction finds
 // out. So the two take turns, for longer each time. A few tokens are then just followed, and a thin
 // layer of them is estimated, in little more time than if that had been known from the start.
-internal fn Plan.solve(edit self, network: Network, pockets: Pockets) -> List<u32>? fails TooFar {
-  var sweeps = 0.0, min_sweeps = 0.0
+internal fn Plan.solve(edit self, network: Network, pockets: Pockets) -> List<u32> fails GiveUp {
+  var spent_sweeps = 0.0, min_sweeps = 0.0
   loop {
-    sweeps += try @guess(network, pockets, min_sweeps)
-    return @correct(network, sweeps) catch TooRough(rough) {
-      sweeps += rough.sweeps
+    spent_sweeps += @guess(network, pockets, min_sweeps)
 
-      // The thinner a layer is, the longer a correction takes to give up on it, and the more sweeps
-      // an estimate needs to notice it. Even one token on each node takes about 20.
-      min_sweeps = 20.0 + rough.sweeps / 2.0
-      continue
+    // A correction may take as long as the plan has so far.
+    match @correct(network, allowed_sweeps: spent_sweeps) {
+      :done => return @take_back_cycles(network)
+      :too_slow(correcting_sweeps) => {
+        spent_sweeps += correcting_sweeps
+
+        // The thinner a layer is, the longer a correction goes on before it's stopped, and the more
+        // sweeps an estimate needs to notice it.
+        min_sweeps = sweeps_to_notice_layer + correcting_sweeps / 2.0
+      }
     }
   }
 }
 
-// Sends an estimate from every node, and returns how many sweeps that took, or none if one is over
-// max_count.
-fn Plan.guess(edit self, network: Network, pockets: Pockets, min_sweeps: F64) -> F64? fails TooFar {
-  var sweeps = 0.0
+// Sends an estimate from every node, and returns how many sweeps that took.
+fn Plan.guess(edit self, network: Network, pockets: Pockets, min_sweeps: F64) -> F64 fails GiveUp {
+  var spent_sweeps = 0.0
   for _ in 0..max_estimates {
-    flow = estimate.flow(network, @surplus, @counts, @ceiling, min_sweeps - sweeps)
-      else fail TooFar {}
-    sweeps += flow.sweeps
+    flow = estimate.flow(network, @surplus, @counts, @ceiling, min_sweeps - spent_sweeps)
+      else fail :too_far
+    spent_sweeps += flow.spent_sweeps
 
     // They're all checked before any is sent, or those around a hub could add up to too many.
     changes = flow.changes.filter_map(amount => amount.round().to_int(-max_count, max_count))
-    if changes.size < @counts.size { return none }
+    if changes.size < @counts.size { fail :too_large }
 
     for node, wanted in changes {
       change = max(wanted, -@counts[node])
@@ -122,7 +131,7 @@ fn Plan.guess(edit self, network: Network, pockets: Pockets, min_sweeps: F64) ->
     if flow.is_precise { break }
   }
 
-  sweeps
+  spent_sweeps
 }
 
 // If every rotor of a two-way pocket makes a whole lap, no node gains or loses a token. So an
@@ -139,18 +148,17 @@ fn Plan.take_back_laps(edit self, network: Network, pockets: Pockets) {
   }
 }
 
-// Turns any guess into the exact answer, and returns the ranks that Ledger.leap asks for. If it's
-// told how long the guess took, in sweeps, it gives up once a better one would be quicker.
-internal fn Plan.correct(edit self, network: Network, sweeps: F64 = F64.infinity()) -> List<u32>
-    fails TooFar | TooRough {
+// Corrects any guess until it leaves the right tokens at every node. Only moves that go round
+// cycles are then still to be taken back.
+fn Plan.correct(edit self, network: Network, allowed_sweeps: F64) -> Correction fails GiveUp {
   // Take back the tokens that nodes didn't have, or that could have stayed. This has to come first,
   // or they could overfill a pocket and never stop.
-  @adjust_until_done(network, sweeps, (surplus, count) => max(min(surplus, 0), -count))
+  taking_back =
+    @adjust_until_done(network, allowed_sweeps, (surplus, count) => max(min(surplus, 0), -count))
+  if taking_back is :too_slow(_) { return taking_back }
 
   // Then send on those that can't stay where they are.
-  @adjust_until_done(network, sweeps, (surplus, _) => max(surplus, 0))
-
-  @take_back_cycles(network)
+  @adjust_until_done(network, allowed_sweeps, (surplus, _) => max(surplus, 0))
 }
 
 // Adjusts nodes by what `change_for` makes of their surplus and their count, until that's 0 for
@@ -158,20 +166,19 @@ internal fn Plan.correct(edit self, network: Network, sweeps: F64 = F64.infinity
 inline fn Plan.adjust_until_done(
   edit self,
   network: Network,
-  sweeps: F64,
+  allowed_sweeps: F64,
   change_for: fn(Int, Int) -> Int,
-) fails TooFar | TooRough {
+) -> Correction fails GiveUp {
   var due = List.filled_by(@counts.size, node => u32(node)), due_next = List<u32>()
-  var is_due = List.filled(@counts.size, true), added = 0.0
-  var senders = @counts.count(count => count > 0), rounds = 0.0, work = 0.0
+  var is_due = List.filled(@counts.size, true)
+  var meter = Meter.new(@counts, @ceiling, allowed_sweeps)
   while not due.is_empty() {
     for node in due {
       is_due[node] = false
       change = change_for(@surplus[node], @counts[node])
       if change == 0 { continue }
 
-      added += F64(change)
-      if @counts[node] == 0 { senders += 1 }
+      meter.note_change(@counts[node], change)
       @adjust(network, node, change, to => {
         if not is_due[to] {
           is_due[to] = true
@@ -180,32 +187,23 @@ inline fn Plan.adjust_until_done(
       })
     }
 
-    if added > @ceiling { fail TooFar {} }
-
-    // It may take as long as the plan has so far, and as long again as an estimate would to carry
-    // tokens this far. That's measured to be about 8 times the square root of the rounds, in
-    // sweeps.
-    rounds += 1.0
-    work += F64(due_next.size) / sweep_time(network, senders)
-    if work > sweeps + 8.0 * rounds.sqrt() { fail TooRough { sweeps: work } }
+    meter.note_round(network, due_next.size)
+    if meter.is_too_far() { fail :too_far }
+    if meter.is_too_slow() { return :too_slow(meter.spent_sweeps) }
 
     swap(edit due, edit due_next)
     due_next.clear()
   }
-}
 
-// About how many nodes a correction visits in the time that an estimate takes for one sweep,
-// which looks at every node, and at the exits of those that send.
-fn sweep_time(network: Network, senders: Int) -> F64 {
-  nodes = F64(network.node_count())
-  (nodes + F64(network.exit_count()) * F64(senders) / nodes / 2.0) / 16.0
+  :done
 }
 
 type Mark = unseen | on_path | ranked
 
 // If the last exits that some nodes took form a cycle, a token went round it for nothing, since a
 // real token's last move leads toward where it stopped. Taking that back changes no node's surplus.
-// This follows last exits from each node, and takes back every cycle that it meets.
+// This follows last exits from each node, and takes back every cycle that it meets. It returns the
+// ranks that Ledger.leap asks for.
 fn Plan.take_back_cycles(edit self, network: Network) -> List<u32> {
   var marks = List.filled(@counts.size, Mark.unseen), ranks = List.filled(@counts.size, u32(0))
   var path = List<u32>(), next_rank: u32 = 0

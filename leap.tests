@@ -28,7 +28,8 @@ test "any guess is corrected to the moves that single tokens make" (
       }
     }
 
-    ranks = plan.correct(leapt.network)
+    expect plan.correct(leapt.network, allowed_sweeps: F64.infinity()) == :done
+    ranks = plan.take_back_cycles(leapt.network)
     leapt.leap(plan.counts, ranks)
     var budget = Budget.unlimited()
     moves.singly(edit stepped, held, edit budget)
@@ -40,7 +41,8 @@ test "a guess that sends a token that isn't there into a dead end is taken back"
   ledger = Ledger.new(Network.new([Node {}, Node { exits: [0] }]))
   var plan = Plan.new(ledger, [0, 0], Budget.unlimited())
   plan.adjust(ledger.network, 1, 1, _ => {})
-  _ = plan.correct(ledger.network)
+  expect plan.correct(ledger.network, allowed_sweeps: F64.infinity()) == :done
+  _ = plan.take_back_cycles(ledger.network)
   expect plan.counts == [0, 0]
 }
 
@@ -55,10 +57,10 @@ test "a plan that has to be estimated again is still exact" {
   held = pockets.hold_all()
 
   var plan = Plan.new(leapt, held, budget)
-  sweeps = plan.guess(leapt.network, pockets, 0.0) else panic("the estimate is too large")
-  expect plan.correct(leapt.network, sweeps) fails TooRough { .. }
+  spent_sweeps = plan.guess(leapt.network, pockets, 0.0)
+  expect plan.correct(leapt.network, allowed_sweeps: spent_sweeps) is :too_slow(_)
 
-  ranks = plan.solve(leapt.network, pockets) else panic("the estimate is too large")
+  ranks = plan.solve(leapt.network, pockets)
   leapt.leap(plan.counts, ranks)
   moves.singly(edit stepped, held, edit budget)
   expect leapt.departures == stepped.departures and leapt.census.places == stepped.census.places

@@ -199,8 +199,13 @@ internal fn in_one_leap(
   if not estimate.is_two_way(ledger.network, is_end) { return :declined }
 
   var plan = Plan.new(ledger, held, budget)
-  solved = plan.solve(ledger.network, pockets) catch _ { return :too_far }
-  ranks = solved else return :declined
+  ranks = plan.solve(ledger.network, pockets) catch reason {
+    return match reason {
+      :too_far => :too_far
+      :too_large => :declined
+    }
+  }
+
   for node, count in plan.counts {
     if count > max_count - ledger.departures[node] { return :declined }
   }
