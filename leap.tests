@@ -1,4 +1,5 @@
 import ./budget { Budget }
+import ./groups { Groups }
 import ./lattice { Cell, Lattice }
 import ./moves
 import ./network { Node }
@@ -13,7 +14,7 @@ test "any guess is corrected to the moves that single tokens make" (
   for (source, count) in world.releases { stepped.release(source, count) }
   var leapt = copy stepped
 
-  pockets = Pockets.new(stepped.network)
+  pockets = Pockets.new(stepped.network, Groups.new(stepped.network))
   for is_in_pockets in [false, true] {
     held = if is_in_pockets {
       pockets.hold_unadmitted(stepped.census.places)
@@ -53,7 +54,7 @@ test "a plan that has to be estimated again is still exact" {
   var stepped = Ledger.new(grid.network(_ => Cell {}))
   for node in 0..grid.point_count() { stepped.release(node, 2) }
   var leapt = copy stepped, budget = Budget.unlimited()
-  pockets = Pockets.new(stepped.network)
+  pockets = Pockets.new(stepped.network, Groups.new(stepped.network))
   held = pockets.hold_all()
 
   var plan = Plan.new(leapt, held, budget)

@@ -4,6 +4,7 @@ pub module
 
 import ./budget { Budget }
 import ./changes
+import ./groups { Groups }
 import ./layout
 import ./ledger { Ledger }
 import ./moves
@@ -94,6 +95,7 @@ OrderSkipped is Shown {
 pub type Router {
   internal readonly ledger: Ledger,
   internal readonly wiring: Wiring,
+  groups: Groups,
   pockets: Pockets,
   knows_fill_order: Bool = true,
 
@@ -102,6 +104,7 @@ pub type Router {
   // stopped needs this to carry on.
   held: List<Int>? = none,
 }
+  claim @groups.labels.size == @ledger.network.node_count()
   claim @pockets.fit(@ledger.network, @ledger.census.places) and @wiring.fits(@ledger)
   claim if @held is some(held) { @pockets.admits_enough(@ledger.census.places, held) }
 
@@ -124,9 +127,10 @@ pub fn Router.new(take network: Network) -> Router {
   claim result.ledger.network == old network and result.wiring.switches.is_empty()
   claim every count in result.ledger.earlier { count == 0 }
 
-  pockets = Pockets.new(network)
+  groups = Groups.new(network)
+  pockets = Pockets.new(network, groups)
   empty = Ledger.new(network)
-  Router { wiring: Wiring.new(empty), ledger: empty, pockets }
+  Router { wiring: Wiring.new(empty), ledger: empty, groups, pockets }
 }
 
 // Puts new tokens on a source, which can be any node. Those that can rest there do so at once, and
@@ -344,7 +348,8 @@ pub fn Router.change(edit self, list: [Change]) fails ChangeError {
 
   (next_ledger, next_wiring) = changes.carry_out(list, @ledger, @wiring)
   @held = none
-  @pockets = Pockets.new(next_ledger.network)
+  @groups = Groups.new(next_ledger.network)
+  @pockets = Pockets.new(next_ledger.network, @groups)
   @ledger = next_ledger
   @wiring = next_wiring
 }
@@ -388,7 +393,14 @@ inline fn Router.move_stage(edit self, pace: Pace, edit budget: Budget) -> Bool 
 
   held: [Int] = @held else @pockets.hold_all()
   filled_before = @ledger.census.fill_order.size
-  ending = move_at_pace(edit @ledger, held, @pockets, pace, edit budget) catch moves.Overflow(_) {
+  ending = move_at_pace(
+    edit @ledger,
+    held,
+    @groups,
+    @pockets,
+    pace,
+    edit budget,
+  ) catch moves.Overflow(_) {
     fail :count_too_large
   }
 
@@ -409,6 +421,7 @@ type Ending =
 inline fn move_at_pace(
   edit ledger: Ledger,
   held: [Int],
+  groups: Groups,
   pockets: Pockets,
   pace: Pace,
   edit budget: Budget,
@@ -449,7 +462,7 @@ inline fn move_at_pace(
 
   // Keep this the only call of `in_batches`. It's inlined, and each further copy of its loop was
   // measured to make batches slower.
-  moves.in_batches(edit ledger, held, pockets.groups, edit budget)
+  moves.in_batches(edit ledger, held, groups, edit budget)
   if budget.is_spent() and not moves.are_done(ledger, held) {
     :cut_short
   } else {

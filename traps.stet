@@ -20,16 +20,12 @@ import ./network { Network }
 import ./reach
 
 internal type Pockets {
-  // All of the groups of nodes that lead to each other, whether or not they have a way out.
-  pub readonly groups: Groups,
-
   // Each node's pocket, if it's in one.
   pub readonly pocket_of: List<u32?>,
 
   // For each pocket, the members that weren't yet full when it was last looked at.
   unfilled: List<List<u32>>,
 }
-  claim @groups.labels.size == @pocket_of.size
   claim every pocket in @pocket_of {
     if pocket is some(number) { number < @unfilled.size }
   }
@@ -54,12 +50,12 @@ internal spec fn Pockets.fit(self, network: Network, places: [Place]) -> Bool {
     }
 }
 
-internal fn Pockets.new(network: Network) -> Pockets {
+internal fn Pockets.new(network: Network, groups: Groups) -> Pockets {
+  proved require groups.labels.size == network.node_count()
   claim every places: List<Place> {
     if places.size == network.node_count() { result.fit(network, places) }
   }
 
-  groups = Groups.new(network)
   (regions, region_count) = regions_of(network, groups)
   var has_way_out = List.filled(region_count, false)
   for node, region in regions {
@@ -100,7 +96,7 @@ internal fn Pockets.new(network: Network) -> Pockets {
     if pocket is some(number) { unfilled[number].push(u32(node)) }
   }
 
-  Pockets { groups, pocket_of, unfilled }
+  Pockets { pocket_of, unfilled }
 }
 
 // Returns each node's region, and a number that they're all below. A region is what may be a
