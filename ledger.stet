@@ -266,6 +266,12 @@ internal inline fn Ledger.can_send(self, from: Int, count: Int) -> Bool {
     and count <= max_count - @departures[from]
 }
 
+// How many tokens at a node are free to leave it, or a number below 1 if none is. `held` is how
+// many moving tokens are to be left standing at each node.
+internal inline fn Ledger.spare(self, held: [Int], node: Int) -> Int {
+  @census.places[node].moving - held[node]
+}
+
 // Whether this has all the releases, moves and resting tokens of `before`, and its fill order.
 internal spec fn Ledger.follows(self, before: Ledger) -> Bool {
   @network == before.network

@@ -3,8 +3,8 @@
 // Each takes `held`, which says for each node how many moving tokens are to be left standing there,
 // and moves all the others. The caller has to hold back any token that would never stop.
 //
-// Each also counts its moves off a budget, and stops early once that's spent. The loops are inlined
-// all the way into Router.run, so that a run with no limit does no counting.
+// Each also counts its moves off a budget, and stops early once that's spent. All that edit the
+// budget are inlined all the way into Router.run, so that a run with no limit does no counting.
 //
 // A run has to stop in the same place at every pace. So the moves of one that stops early are
 // always those of `in_batches`, and the other paces go to the end or do nothing.
@@ -14,7 +14,7 @@ import ./estimate
 import ./groups { Groups }
 import ./leap { Plan }
 import ./ledger { Ledger, endless, max_count }
-import ./rotor
+import ./schedule { Schedule }
 import ./traps { Pockets }
 
 // More than max_count tokens would have left one node.
@@ -30,9 +30,9 @@ internal inline fn singly(edit ledger: Ledger, held: [Int], edit budget: Budget)
   claim if fails { ledger.would_pass_max_count(budget.left) }
 
   for start in 0..held.size {
-    while spare(ledger, held, start) > 0 {
+    while ledger.spare(held, start) > 0 {
       var at = start
-      while spare(ledger, held, at) > 0 {
+      while ledger.spare(held, at) > 0 {
         invariant every node in 0..start {
           ledger.census.places[node].moving <= held[node] + Int(node == at)
         }
@@ -72,8 +72,7 @@ internal inline fn singly_to_end(edit ledger: Ledger, held: [Int], edit budget: 
   true
 }
 
-// Sends on all of a node's tokens at once. It clears one group at a time, upstream first, so a node
-// that's on no cycle sends only one batch. Within a group, it's first come first served.
+// Has each node send on all of its tokens at once, in the order that a Schedule gives.
 internal inline fn in_batches(edit ledger: Ledger, held: [Int], groups: Groups, edit budget: Budget)
     fails Overflow {
   require held.size == ledger.network.node_count(), groups.order.size == held.size
@@ -83,97 +82,79 @@ internal inline fn in_batches(edit ledger: Ledger, held: [Int], groups: Groups, 
   claim if succeeds { budget.is_spent() or ledger.has_stopped(held) }
   claim if fails { ledger.would_pass_max_count(budget.left) }
 
-  // The nodes from `next` on in the groups' order count as queued, so tokens wait there for them.
-  var is_queued = List.filled(held.size, true), queue = Deque<u32>(), next = 0
-  loop {
+  var schedule = Schedule.new(groups)
+  while not budget.is_spent() {
     invariant budget.has_spent(old budget, ledger.moves() - (old ledger).moves())
-    invariant 0 <= next <= held.size and is_in_queue(is_queued, queue.items(), groups.order, next)
-    invariant every node, place in ledger.census.places {
-      is_queued[node] or place.moving <= held[node]
-    }
+    invariant schedule.is_sound(groups) and (budget.is_spent() or schedule.covers(ledger, held))
 
-    from = queue.pop_front() else {
-      if next == held.size { return }
-
-      end = groups.end_of(next)
-      for turn in next..end {
-        invariant is_in_queue(is_queued, queue.items(), groups.order, turn)
-
-        node = groups.order[turn]
-        is_queued[node] = spare(ledger, held, node) > 0
-        if is_queued[node] { queue.push_back(node) }
-      }
-
-      next = end
-      continue
-    }
-
-    if budget.is_spent() { return }
-
-    is_queued[from] = false
-    proof ledger.census.total_bounds_each_place()
-    waiting = spare(ledger, held, from)
-    count = budget.share_of(waiting)
-    if count > max_count - ledger.departures[from] { fail Overflow {} }
-
-    // It's quicker to follow a lone token until it meets others than to queue it at every node.
-    if waiting == 1 {
-      var to = Int(from)
-      while not is_queued[to] and spare(ledger, held, to) > 0 {
-        invariant every node, place in ledger.census.places {
-          is_queued[node] or place.moving <= held[node] + Int(node == to)
-        }
-
-        if budget.is_spent() { return }
-        if ledger.departures[to] == max_count { fail Overflow {} }
-        to = ledger.step(to)
-        budget.spend(1)
-      }
-
-      continue
-    }
-
-    var at = Int(ledger.rotors[from])
-    spec first = at
-    ledger.send(from, count)
-    budget.spend(count)
-    if count < waiting { return }
-
-    // A small batch at a large hub uses only a few of its exits.
-    exits = ledger.network.exits(from)
-    prove every node, place in ledger.census.places {
-      is_queued[node]
-        or place.moving <= held[node]
-        or rotor.sent(exits, first, min(count, exits.size), node) > 0
-    } by {
-      rotor.first_lap_reaches_all(exits, first, count, node)
-    }
-
-    for turn in 0..min(count, exits.size) {
-      invariant at == rotor.turned(exits.size, first, turn)
-      invariant every node, place in ledger.census.places {
-        is_queued[node]
-          or place.moving <= held[node]
-          or (rotor.sent(exits, first, min(count, exits.size), node) > 0
-            and rotor.sent(exits, first, turn, node) == 0)
-      }
-
-      to = exits[at]
-      if not is_queued[to] and spare(ledger, held, to) > 0 {
-        is_queued[to] = true
-        queue.push_back(to)
-      }
-
-      at = rotor.next(exits.size, at)
+    from = schedule.take_turn(groups, ledger, held) else return
+    if ledger.spare(held, from) == 1 {
+      follow_lone_token(edit ledger, held, schedule, from, edit budget)
+    } else {
+      send_batch(edit ledger, held, groups, edit schedule, from, edit budget)
     }
   }
 }
 
-spec fn is_in_queue(is_queued: [Bool], queue: [u32], order: [u32], next: Int) -> Bool {
-  every node, flag in is_queued {
-    not flag
-      or (any queued in queue { queued == node })
-      or any turn, later in order { turn >= next and later == node }
+// Sends the tokens that are free to leave a node, and gives a turn to the nodes that they come to.
+inline fn send_batch(
+  edit ledger: Ledger,
+  held: [Int],
+  groups: Groups,
+  edit schedule: Schedule,
+  from: Int,
+  edit budget: Budget,
+) fails Overflow {
+  proved require ledger.network.has(from) and every count in held { count >= 0 }
+  proved require schedule.is_sound(groups) and schedule.covers_all_but(ledger, held, from)
+  claim ledger.has_same_releases(old ledger) and ledger.follows(old ledger)
+  claim budget.has_spent(old budget, ledger.moves() - (old ledger).moves())
+  claim if succeeds {
+    schedule.is_sound(groups) and (budget.is_spent() or schedule.covers(ledger, held))
+  }
+
+  claim if fails { ledger.would_pass_max_count(budget.left) }
+
+  proof ledger.census.total_bounds_each_place()
+  waiting = ledger.spare(held, from)
+  count = budget.share_of(waiting)
+  if count > max_count - ledger.departures[from] { fail Overflow {} }
+
+  first = Int(ledger.rotors[from])
+  ledger.send(from, count)
+  budget.spend(count)
+  if count == waiting {
+    schedule.add_targets(groups, ledger, held, ledger.network.exits(from), first, count)
+  }
+}
+
+// Moves the one token that's free to leave a node until it stops, or comes to a node that has a
+// turn coming. That's quicker than queuing it at every node.
+inline fn follow_lone_token(
+  edit ledger: Ledger,
+  held: [Int],
+  schedule: Schedule,
+  from: Int,
+  edit budget: Budget,
+) fails Overflow {
+  proved require every count in held { count >= 0 }
+  proved require schedule.covers_all_but(ledger, held, from)
+  proved require ledger.network.has(from) and ledger.spare(held, from) == 1
+  claim ledger.has_same_releases(old ledger) and ledger.follows(old ledger)
+  claim budget.has_spent(old budget, ledger.moves() - (old ledger).moves())
+  claim if succeeds { budget.is_spent() or schedule.covers(ledger, held) }
+  claim if fails { ledger.would_pass_max_count(budget.left) }
+
+  var at = from
+  while schedule.misses(ledger, held, at) {
+    invariant every node, place in ledger.census.places {
+      schedule.has_turn_coming[node] or place.moving <= held[node] + Int(node == at)
+    }
+
+    if budget.is_spent() { return }
+    if ledger.departures[at] == max_count { fail Overflow {} }
+    at = ledger.step(at)
+    budget.spend(1)
   }
 }
 
@@ -183,7 +164,7 @@ internal type Leap =
   | too_far   // The end is beyond the budget, or an estimate of it is far beyond.
 
 // Goes straight to the end, or else does nothing and says why.
-internal fn in_one_leap(
+internal inline fn in_one_leap(
   edit ledger: Ledger,
   held: [Int],
   pockets: Pockets,
@@ -227,13 +208,8 @@ internal fn are_done(ledger: Ledger, held: [Int]) -> Bool {
   claim result == ledger.has_stopped(held)
 
   for node in 0..held.size {
-    if spare(ledger, held, node) > 0 { return false }
+    if ledger.spare(held, node) > 0 { return false }
   }
 
   true
-}
-
-// How many tokens at a node are free to leave it, or a number below 1 if none is.
-inline fn spare(ledger: Ledger, held: [Int], node: Int) -> Int {
-  ledger.census.places[node].moving - held[node]
 }
