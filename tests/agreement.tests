@@ -1,4 +1,5 @@
 import rotors { Network, Node, Pace, Progress, Role, Router, max_count }
+import ./helpers { counts }
 import ./model { Few, Model, NodeNumber, World, node_count }
 
 test "launched tokens do what the model's do, in the same order" (world: World) {
@@ -32,20 +33,6 @@ test "a run ends as launching each token would" (world: World, pace: Pace) {
 
 test "before a run, just the tokens with no path to rest are trapped" (world: World) {
   world.model().expect_same_as(world.router())
-}
-
-// Everything that a Router reports, apart from the order in which places filled.
-fn counts(router: Router) -> List<List<Int>> {
-  size = router.network().node_count()
-  List.filled_by(size, at => {
-    own: List<Int> = [
-      router.arrivals(at),
-      router.resting_at(at),
-      router.moving_at(at),
-      router.rotor(at),
-    ]
-    own + List.filled_by(size, to => router.traffic(at, to))
-  })
 }
 
 test "every pace gives the same counts, even if tokens are trapped" (world: World, pace: Pace) {

@@ -2,27 +2,15 @@
 
 import rotors { Change, ChangeError, Network, Node, Pace, Role, Router, Trapped, max_count }
 import ../lattice { Cell, Edge, Lattice }
-
-// The README's first example, after its run.
-fn example() -> Router {
-  var router = Router.new(Network.new([
-    Node { exits: [1, 2, 1, 3] },
-    Node { exits: [0], role: :settle(10) },
-    Node { role: :absorb },
-    Node {},
-  ]))
-
-  router.release(0, 1000)
-  router.run()
-  router
-}
+import ./helpers { counts, fan, readme_example }
 
 fn totals(router: Router) -> (Int, Int, Int) {
   (router.settled(), router.absorbed(), router.moving())
 }
 
 test "a node's tokens are sorted afresh as soon as its role is set" {
-  var router = example()
+  var router = readme_example()
+  router.run()
   expect router.trapped() == [Trapped { node: 3, count: 495 }]
 
   router.change([:set_role(1, :settle(4)), :set_role(3, :settle(500))])
@@ -119,12 +107,6 @@ test "max_count covers a router's whole life" {
   expect router.launch(0) fails :count_too_large
 }
 
-// Node 0 passes tokens to three sinks.
-fn fan() -> Router {
-  sink = Node { role: :absorb }
-  Router.new(Network.new([Node { exits: [1, 2, 3] }, sink, sink, sink]))
-}
-
 // What each exit of node 0 has carried, and its rotor.
 fn turns(router: Router) -> (List<Int>, Int) {
   degree = router.network().exits(0).size
@@ -163,7 +145,8 @@ test "a huge batch is shared among the open exits at once" {
 }
 
 test "a new exit frees trapped tokens" {
-  var router = example()
+  var router = readme_example()
+  router.run()
   expect totals(router) == (10, 495, 495)
 
   router.change([:add_exit(3, 2)])
@@ -285,8 +268,5 @@ test "a leap is still taken on a lattice with a wall, and a cell that's walled i
   batched.run(:in_batches)
   leapt.run(:in_one_leap)
   expect leapt.fill_order() fails rotors.OrderSkipped {}
-  for node in 0..81 {
-    expect leapt.arrivals(node) == batched.arrivals(node)
-      and leapt.rotor(node) == batched.rotor(node)
-  }
+  expect counts(leapt) == counts(batched)
 }

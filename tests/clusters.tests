@@ -2,6 +2,7 @@
 
 import rotors { Pace, Router }
 import ../lattice { Cell, Edge, Lattice }
+import ./helpers { counts }
 
 fn grown(grid: Lattice, count: Int, pace: Pace) -> Router {
   var router = Router.new(grid.network(_ => Cell {}))
@@ -52,12 +53,6 @@ test "a closed grid fills up, and traps the tokens that are left" {
   expect router.trapped() == [rotors.Trapped { node: grid.center(), count: 37 }]
 }
 
-fn expect_same_moves(a: Router, b: Router) {
-  for node in 0..a.network().node_count() {
-    expect a.arrivals(node) == b.arrivals(node) and a.rotor(node) == b.rotor(node)
-  }
-}
-
 test "a leap grows the same cluster as single tokens, from two sources and in two stages" {
   grid = Lattice.new(31, 27, edge: each(Edge.all))
   steps = each(lattice.square, lattice.triangular)
@@ -67,7 +62,7 @@ test "a leap grows the same cluster as single tokens, from two sources and in tw
     for _ in 0..count { _ = singly.launch(source) }
     leapt.release(source, count)
     leapt.run(:in_one_leap)
-    expect_same_moves(leapt, singly)
+    expect counts(leapt) == counts(singly)
   }
 }
 
@@ -80,7 +75,7 @@ test "a leap fills a closed grid that has just enough room for a huge batch" {
   var leapt = copy batched
   batched.run(:in_batches)
   leapt.run(:in_one_leap)
-  expect_same_moves(leapt, batched)
+  expect counts(leapt) == counts(batched)
 }
 
 test "there's no fill order once a leap has filled places" {

@@ -5,6 +5,7 @@
 
 import random { Rng }
 import rotors { Change, Network, Node, Pace, Progress, Role, Router, max_count }
+import ./helpers { counts }
 import ./model { Model }
 
 type Call = release | step | send | launch | run | run_for | change
@@ -180,17 +181,6 @@ test "so does any series in which runs have limits" (seed: u64) {
   }
 }
 
-// All that a Router reports of one node.
-fn counts_at(router: Router, at: Int) -> List<Int> {
-  own: List<Int> = [
-    router.arrivals(at),
-    router.resting_at(at),
-    router.moving_at(at),
-    router.rotor(at),
-  ]
-  own + List.filled_by(router.network().exits(at).size, exit => router.exit_traffic(at, exit))
-}
-
 // A change can free trapped tokens, so it matters just where each pace has left them.
 test "given the same calls and changes, every pace gives the same counts" (seed: u64) {
   var rng = random.new(seed)
@@ -208,15 +198,9 @@ test "given the same calls and changes, every pace gives the same counts" (seed:
         router.run(pace)
       }
 
-      for at in 0..nodes.size {
-        expect routers.all(router => counts_at(router, at) == counts_at(routers[0], at))
-      }
+      expect routers.all(router => counts(router) == counts(routers[0]))
     }
   }
-}
-
-fn counts(router: Router) -> List<List<Int>> {
-  List.filled_by(router.network().node_count(), at => counts_at(router, at))
 }
 
 test "so it does when runs are cut short" (seed: u64) {

@@ -2,17 +2,10 @@
 
 import rotors { BadLimit, Network, Node, Pace, Progress, Router, Trapped, max_count }
 import ../lattice { Cell, Lattice }
+import ./helpers { fan, readme_example }
 
 fn finished(moves: Int) -> Progress { Progress { moves, is_finished: true } }
 fn cut_short(moves: Int) -> Progress { Progress { moves, is_finished: false } }
-
-// Node 0 has these tokens, and passes them to three sinks.
-fn fan(count: Int) -> Router {
-  sink = Node { role: :absorb }
-  var router = Router.new(Network.new([Node { exits: [1, 2, 3] }, sink, sink, sink]))
-  router.release(0, count)
-  router
-}
 
 fn carried(router: Router) -> List<Int> { [0, 1, 2].map(exit => router.exit_traffic(0, exit)) }
 
@@ -82,14 +75,7 @@ test "a run hasn't finished while a trapped token is on its way to a pocket" {
 }
 
 test "a run has finished even if it used its whole limit" {
-  var router = Router.new(Network.new([
-    Node { exits: [1, 2, 1, 3] },
-    Node { exits: [0], role: :settle(10) },
-    Node { role: :absorb },
-    Node {},
-  ]))
-
-  router.release(0, 1000)
+  var router = readme_example()
   expect router.run_for(each(2960, max_count), each(Pace.all)) == finished(2960)
   expect router.settled() == 10 and router.absorbed() == 495
   expect router.trapped() == [Trapped { node: 3, count: 495 }]
