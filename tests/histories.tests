@@ -163,7 +163,7 @@ test "any series of calls gives the model's counts and fill order" (seed: u64) {
   }
 }
 
-test "so does any series of calls and changes" (seed: u64) {
+test "any series of calls and changes gives the model's counts and fill order" (seed: u64) {
   var rng = random.new(seed)
   for shape in Shape.all {
     for paces in [[Pace.singly, :in_batches], [:in_batches, :in_one_leap]] {
@@ -172,7 +172,7 @@ test "so does any series of calls and changes" (seed: u64) {
   }
 }
 
-test "so does any series in which runs have limits" (seed: u64) {
+test "any series in which runs have limits gives the model's counts and fill order" (seed: u64) {
   var rng = random.new(seed)
   for shape in Shape.all {
     for paces in [[Pace.singly, :in_batches], [:in_batches, :in_one_leap]] {
@@ -203,7 +203,9 @@ test "given the same calls and changes, every pace gives the same counts" (seed:
   }
 }
 
-test "so it does when runs are cut short" (seed: u64) {
+test "every pace gives the same counts, even when runs are cut short between other calls" (
+  seed: u64,
+) {
   var rng = random.new(seed)
   for shape in Shape.all {
     nodes = draw_nodes(edit rng, shape)

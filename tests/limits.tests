@@ -188,7 +188,7 @@ test "after a change, a pocket's room is shared out afresh" {
   expect arrivals(router) == [3, 3, 3] and router.settled() == 3
 }
 
-test "so it is after a release, a launch or a move by hand" {
+test "after a release, a launch or a move by hand, a pocket's room is shared out afresh" {
   // The three tokens that were given room are at node 1, and the one that wasn't is at node 0.
   var router = ring(3, 4)
   expect router.run_for(3, :in_batches) == cut_short(3)
