@@ -3,12 +3,13 @@
 
 import ../lattice { Cell, Lattice }
 import ../rotors { Change, Network, Node, Pace, Progress, Router, Trapped, max_count }
+import ./checks { ensure, ensure_near }
 
 const long = 1_000_000
 
 fn main() {
   grow_cluster()
-  drain_grid()
+  flood_grid()
   for pace in Pace.all { follow_chain(pace) }
   fill_ring()
   for pace in Pace.all { spread_from_hub(pace) }
@@ -18,10 +19,6 @@ fn main() {
   for pace in Pace.all { cut_short(pace) }
   leap_within_limit()
   for pace in Pace.all { overfill_in_pieces(pace) }
-}
-
-fn ensure(holds: Bool, rule: Str) {
-  if not holds { panic("it isn't so that {rule}") }
 }
 
 // Reads the counts of every node and every link, and sees that they add up.
@@ -72,7 +69,7 @@ fn grow_cluster() {
   read_results(router)
 }
 
-fn drain_grid() {
+fn flood_grid() {
   count = 1_000_000_000_000
   grid = Lattice.new(101, 101)
   var router = Router.new(grid.network(_ => Cell {}))
@@ -147,7 +144,7 @@ fn change_grid() {
   before = Clock.monotonic()
   router.change(changes)
   changing = Clock.monotonic() - before
-  ensure(changing < building * 5 + 1s, "10,000 changes take about as long as building")
+  ensure_near(changing, building, "making 10,000 changes", slack: 1s)
   ensure(router.fill_order().size == long - 2500, "places that are given room leave the order")
 
   for node in 0..long by 400 { router.release(node + 2) }
@@ -234,7 +231,7 @@ fn leap_within_limit() {
   needed = moves_made(unlimited)
   before = Clock.monotonic()
   progress = router.run_for(needed, :in_one_leap)
-  ensure(Clock.monotonic() - before < leaping * 5 + 2s, "a leap that just fits is still a leap")
+  ensure_near(Clock.monotonic() - before, leaping, "a leap that just fits its limit", slack: 2s)
   ensure(progress == Progress { moves: needed, is_finished: true }, "it counts what it skips")
   ensure(router == unlimited, "it ends as it does with no limit")
 }

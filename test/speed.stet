@@ -4,13 +4,14 @@
 import random { Rng }
 import ../lattice { Cell, Edge, Lattice, Point }
 import ../rotors { Network, Node, Pace, Role, Router, max_count }
+import ./checks { ensure, ensure_near }
 
 fn main() {
   var rng = random.new(1)
   for pace in [Pace.in_batches, :in_one_leap] {
     drain_drawn_networks(edit rng, pace)
     drain_line(edit rng, pace)
-    drain_grid(pace)
+    drain_north_and_west(pace)
   }
 
   leap_from_drawn_starts(edit rng, Lattice.new(160, 160), lattice.square)
@@ -22,10 +23,6 @@ fn main() {
   leap_few_tokens()
 }
 
-fn ensure(holds: Bool, rule: Str) {
-  if not holds { panic("it isn't so that {rule}") }
-}
-
 data Timed { moves: Int, time: Duration }
 
 fn finish(edit router: Router, pace: Pace, limit: Int = max_count) -> Timed {
@@ -33,11 +30,6 @@ fn finish(edit router: Router, pace: Pace, limit: Int = max_count) -> Timed {
   progress = router.run_for(limit, pace)
   ensure(progress.is_finished, "the run fits its limit")
   Timed { moves: progress.moves, time: Clock.monotonic() - start }
-}
-
-// The extra half second is for a busy machine.
-fn ensure_near(time: Duration, quick: Duration, run: Str) {
-  ensure(time < quick * 5 + 500ms, "{run}, at {time}, takes at most a few times {quick}")
 }
 
 fn covered(grid: Lattice, count: Int) -> Router {
@@ -153,7 +145,7 @@ fn drain_line(edit rng: Rng, pace: Pace) {
   }
 }
 
-fn drain_grid(pace: Pace) {
+fn drain_north_and_west(pace: Pace) {
   grid = Lattice.new(1000, 1000)
   start = Clock.monotonic()
   var router = Router.new(grid.network(_ => Cell { steps: [lattice.north, lattice.west] }))
