@@ -1,7 +1,7 @@
 // Counts the tokens at each node, and decides which of them come to rest.
 
 import ./network { Role }
-import ./refills
+import ./proofs/refills
 
 // `capacity` is the number of tokens that may settle here. `resting` counts those that have settled
 // or been absorbed.

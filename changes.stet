@@ -4,10 +4,10 @@
 // then built again, once for the whole list.
 
 import ./census { Census, Place }
-import ./layout { Layout }
+import ./specs/layout { Layout }
 import ./ledger { Ledger }
 import ./network { Role, max_size }
-import ./refills
+import ./proofs/refills
 import ./switch { Exits }
 import ./wiring { Wiring }
 
@@ -191,7 +191,7 @@ fn Draft.make(edit self, change: Change, wiring: Wiring) fails Refusal {
   claim every node, place in @places { place.tokens() == (old @places)[node].tokens() }
   claim if succeeds and change is :set_role(node, role) {
     has_filled = role is :settle(room) and 0 < room <= @places[node].tokens()
-    @fill_order() == refills.reordered((old self).fill_order(), node, has_filled)
+    @fill_order() == layout.reordered((old self).fill_order(), node, has_filled)
   } else {
     @fill_order() == (old self).fill_order()
   }

@@ -5,9 +5,9 @@
 // as if each token had been released where it then stood.
 
 import ./census { Census }
-import ./least_action
+import ./proofs/least_action
 import ./network { Network }
-import ./no_cycles { leads_down }
+import ./proofs/no_cycles { leads_down }
 import ./rotor
 
 // The most tokens that can be released, and the most that can leave any one node. It keeps every

@@ -1,9 +1,11 @@
-// Laws about more than one Router. This file is only here for its proofs.
+// Laws about more than one Router. Nothing here is compiled into a user's program.
+//
+// It isn't in proofs/, since Stet takes a proved.stet to stand for the modules in its own folder.
 
-import ./closed_sets
+import ./proofs/closed_sets
 import ./reach
 import ./rotors { Pace, Router }
-import ./same_end
+import ./proofs/same_end
 
 // Once every token is resting or trapped, it makes no difference how they were moved, or in what
 // order they were released, except at the nodes that only trapped tokens can visit.

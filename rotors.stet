@@ -5,14 +5,14 @@ pub module
 import ./budget { Budget }
 import ./changes
 import ./groups { Groups }
-import ./layout
+import ./specs/layout
 import ./ledger { Ledger }
 import ./moves
 import ./network
-import ./open_turns
+import ./specs/open_turns
 import ./reach
 import ./traps { Pockets }
-import ./walk
+import ./specs/walk
 import ./wiring { Wiring }
 
 pub type Network = network.Network

@@ -1,6 +1,6 @@
 // The rule for a node whose exits have been changed: it uses the open ones in turn.
 
-import ./open_turns
+import ./specs/open_turns
 import ./rotor
 
 // A node's exits, some of which may be closed.

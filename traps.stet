@@ -13,7 +13,7 @@
 part proofs/traps
 
 import ./census { Census, Place }
-import ./closed_sets
+import ./proofs/closed_sets
 import ./groups { Groups }
 import ./ledger { Ledger, endless }
 import ./network { Network }

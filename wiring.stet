@@ -5,7 +5,7 @@ part proofs/wiring
 
 import ./ledger { Ledger }
 import ./network { Network, Node, Role }
-import ./open_turns
+import ./specs/open_turns
 import ./rotor
 import ./switch { Exits, Switch }
 

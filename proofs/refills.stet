@@ -1,14 +1,15 @@
 // Why it's right to tidy the fill order once, after a whole list of changes. Nothing here is
 // compiled.
 
-import ./census { Place }
+import ../census { Place }
+import ../specs/layout
 
 spec fn has_filled(places: [Place], node: Int) -> Bool {
   0 <= node < places.size and places[node].has_filled()
 }
 
 // The places in `filled` that are full now, each at the last position that it has there.
-internal spec fn tidied(filled: [Int], places: [Place]) -> List<Int> {
+pub spec fn tidied(filled: [Int], places: [Place]) -> List<Int> {
   claim every node in result { has_filled(places, node) }
   claim every node in filled { not has_filled(places, node) or result.has(node) }
 
@@ -17,14 +18,7 @@ internal spec fn tidied(filled: [Int], places: [Place]) -> List<Int> {
   if has_filled(places, node) and not filled[1..].has(node) { [node] + rest } else { rest }
 }
 
-// The rule for one change. A place that's full before and after keeps its position, one that's no
-// longer full leaves the order, and one that has become full joins its end.
-internal spec fn reordered(order: [Int], node: Int, has_now_filled: Bool) -> List<Int> {
-  if not has_now_filled { return order.filter(other => other != node) }
-  if order.has(node) { order } else { order + [node] }
-}
-
-internal proof fn is_already_tidy(order: [Int], places: [Place]) {
+pub proof fn is_already_tidy(order: [Int], places: [Place]) {
   require every node in order { has_filled(places, node) and order.count_of(node) <= 1 }
   decreases order.size
   claim tidied(order, places) == order
@@ -32,13 +26,13 @@ internal proof fn is_already_tidy(order: [Int], places: [Place]) {
   if order.size > 0 { is_already_tidy(order[1..], places) }
 }
 
-internal proof fn one_change(filled: [Int], places: [Place], node: Int, place: Place) {
+pub proof fn one_change(filled: [Int], places: [Place], node: Int, place: Place) {
   require 0 <= node < places.size, not places[node].has_filled() or filled.has(node)
 
   spec joins = place.has_filled() and not places[node].has_filled()
   spec after = places.with_item_at(node, place)
   claim tidied(if joins { filled + [node] } else { filled }, after)
-    == reordered(tidied(filled, places), node, place.has_filled())
+    == layout.reordered(tidied(filled, places), node, place.has_filled())
 
   if joins {
     joining(filled, places, after, node)

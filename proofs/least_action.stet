@@ -4,26 +4,16 @@
 // one for each node. A ledger can't get ahead of it without first doing so at a node where that
 // list would leave a token moving. Two ledgers that have both stopped thus bound each other.
 
-import ./ledger { inflow, traffic }
-import ./network { Network }
+import ../ledger { inflow, traffic }
+import ../network { Network }
 
 // How many tokens would be on a node. It's negative if more have left it than have come.
-internal spec fn left_at(
-  network: Network,
-  released_at: [Int],
-  departures: [Int],
-  node: Int,
-) -> Int {
+pub spec fn left_at(network: Network, released_at: [Int], departures: [Int], node: Int) -> Int {
   released_at[node] + inflow(network, departures, node) - departures[node]
 }
 
 // Whether these departures would leave no token moving at a node.
-internal spec fn clears(
-  network: Network,
-  released_at: [Int],
-  departures: [Int],
-  node: Int,
-) -> Bool {
+pub spec fn clears(network: Network, released_at: [Int], departures: [Int], node: Int) -> Bool {
   match network.role(node) {
     :pass => left_at(network, released_at, departures, node) <= 0
     :settle(room) => left_at(network, released_at, departures, node) <= room
@@ -32,12 +22,7 @@ internal spec fn clears(
 }
 
 // Whether `other` would leave no token moving at any node where it's behind `ours`.
-internal spec fn is_enough(
-  network: Network,
-  released_at: [Int],
-  other: [Int],
-  ours: [Int],
-) -> Bool {
+pub spec fn is_enough(network: Network, released_at: [Int], other: [Int], ours: [Int]) -> Bool {
   released_at.size == network.node_count()
     and other.size == network.node_count()
     and ours.size == network.node_count()
@@ -46,13 +31,13 @@ internal spec fn is_enough(
     }
 }
 
-internal spec fn is_at_most(fewer: [Int], more: [Int]) -> Bool {
+pub spec fn is_at_most(fewer: [Int], more: [Int]) -> Bool {
   fewer.size == more.size and every node, count in fewer { count <= more[node] }
 }
 
 // Whether every one of these departures has to happen before its node can be clear of moving
 // tokens.
-internal spec fn is_needed(network: Network, released_at: [Int], departures: [Int]) -> Bool {
+pub spec fn is_needed(network: Network, released_at: [Int], departures: [Int]) -> Bool {
   opaque
 
   every other: List<Int> {
@@ -61,7 +46,7 @@ internal spec fn is_needed(network: Network, released_at: [Int], departures: [In
 }
 
 // Whether a node that has this many tokens on it is left with no room.
-internal spec fn fills(network: Network, node: Int, count: Int) -> Bool {
+pub spec fn fills(network: Network, node: Int, count: Int) -> Bool {
   match network.role(node) {
     :pass => count >= 0
     :settle(room) => count >= room
@@ -70,7 +55,7 @@ internal spec fn fills(network: Network, node: Int, count: Int) -> Bool {
 }
 
 // Tokens that a node has no room for have to leave it.
-internal proof fn send_keeps_needed(
+pub proof fn send_keeps_needed(
   network: Network,
   released_at: [Int],
   departures: [Int],
@@ -91,7 +76,7 @@ internal proof fn send_keeps_needed(
   }
 }
 
-internal proof fn inflow_grows(network: Network, fewer: [Int], more: [Int], to: Int) {
+pub proof fn inflow_grows(network: Network, fewer: [Int], more: [Int], to: Int) {
   require is_at_most(fewer, more)
   claim inflow(network, fewer, to) <= inflow(network, more, to)
 

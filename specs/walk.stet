@@ -1,14 +1,14 @@
 // The walk of a lone token, which is what a launch is measured against. Nothing here is compiled.
 
-import ./network { Network }
-import ./reach { Steps }
-import ./rotor
+import ../network { Network }
+import ../reach { Steps }
+import ../rotor
 
 // Where the token is, and how many tokens have left each node.
-internal spec data Walker { at: Int, departures: List<Int> }
+pub spec data Walker { at: Int, departures: List<Int> }
 
 // Where a token has got to after some steps, each by the exit that its node's rotor points at.
-internal spec fn after(network: Network, departures: [Int], source: Int, steps: Int) -> Walker {
+pub spec fn after(network: Network, departures: [Int], source: Int, steps: Int) -> Walker {
   decreases steps
 
   if steps <= 0 { return Walker { at: source, departures } }
@@ -28,7 +28,7 @@ internal spec fn after(network: Network, departures: [Int], source: Int, steps: 
 }
 
 // Whether one token's walk from `source` to `end` is all that turns `before` into `now`.
-internal spec fn leads(network: Network, before: [Int], source: Int, now: [Int], end: Int) -> Bool {
+pub spec fn leads(network: Network, before: [Int], source: Int, now: [Int], end: Int) -> Bool {
   any steps: Steps {
     after(network, before, source, steps.count) == Walker { at: end, departures: now }
   }

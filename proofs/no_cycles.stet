@@ -5,12 +5,12 @@
 // last exit goes to a leader. But then the one with the lowest rank doesn't lead down.
 
 import ./least_action { fills, is_at_most, is_enough, is_needed, left_at }
-import ./ledger { traffic }
-import ./network { Network }
-import ./rotor
+import ../ledger { traffic }
+import ../network { Network }
+import ../rotor
 
 // Where the last of `count` tokens to leave a node went.
-internal spec fn last_exit(network: Network, from: Int, count: Int) -> Int {
+pub spec fn last_exit(network: Network, from: Int, count: Int) -> Int {
   if not 0 <= from < network.node_count() or network.exits(from).is_empty() { return -1 }
 
   exits = network.exits(from)
@@ -18,7 +18,7 @@ internal spec fn last_exit(network: Network, from: Int, count: Int) -> Int {
 }
 
 // Whether the last token to leave a node in a leap went to one that sent none, or of a lower rank.
-internal spec fn leads_down(
+pub spec fn leads_down(
   network: Network,
   gone: Int,
   counts: [Int],
@@ -32,7 +32,7 @@ internal spec fn leads_down(
     and (counts[last] == 0 or ranks[last] < ranks[from])
 }
 
-internal proof fn leap_keeps_needed(
+pub proof fn leap_keeps_needed(
   network: Network,
   released_at: [Int],
   before: [Int],

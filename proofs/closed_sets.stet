@@ -3,14 +3,14 @@
 // Each token that leaves a member arrives at a member, so the set's arrivals make up for all of
 // its departures.
 
-import ./census { Place }
-import ./ledger { Ledger, inflow, traffic }
-import ./network { Network }
+import ../census { Place }
+import ../ledger { Ledger, inflow, traffic }
+import ../network { Network }
 import ./no_cycles
-import ./reach { is_closed }
+import ../reach { is_closed }
 
 // How many more tokens are on a node than before, or 0 if it isn't in the set.
-internal spec fn gain(members: [Bool], before: [Place], after: [Place], node: Int) -> Int {
+pub spec fn gain(members: [Bool], before: [Place], after: [Place], node: Int) -> Int {
   if not 0 <= node < min(members.size, min(before.size, after.size)) or not members[node] {
     return 0
   }
@@ -18,7 +18,7 @@ internal spec fn gain(members: [Bool], before: [Place], after: [Place], node: In
   after[node].tokens() - before[node].tokens()
 }
 
-internal proof fn keeps_its_tokens(members: [Bool], before: Ledger, after: Ledger) {
+pub proof fn keeps_its_tokens(members: [Bool], before: Ledger, after: Ledger) {
   require after.follows(before), is_closed(before.network, members)
 
   spec nodes = range_list(0, members.size)

@@ -6,16 +6,16 @@
 // are then enough, so the other can't be ahead anywhere else. The same goes the other way round.
 
 import ./least_action
-import ./ledger { Ledger, inflow, traffic }
-import ./reach
-import ./rotor
+import ../ledger { Ledger, inflow, traffic }
+import ../reach
+import ../rotor
 
 spec fn can_rest(ledger: Ledger, node: Int) -> Bool {
   reach.can_rest(ledger.network, ledger.census.places, node)
 }
 
 // Whether every token is resting or trapped.
-internal spec fn has_finished(ledger: Ledger) -> Bool {
+pub spec fn has_finished(ledger: Ledger) -> Bool {
   every node, place in ledger.census.places { place.moving == 0 or not can_rest(ledger, node) }
 }
 
@@ -24,7 +24,7 @@ spec fn has_same_moves(a: Ledger, b: Ledger, node: Int) -> Bool {
   a.departures[node] == b.departures[node] and a.census.places[node] == b.census.places[node]
 }
 
-internal proof fn end_alike(a: Ledger, b: Ledger) {
+pub proof fn end_alike(a: Ledger, b: Ledger) {
   require a.has_same_releases(b), has_finished(a), has_finished(b)
   claim a.census.settled == b.census.settled and a.census.absorbed == b.census.absorbed
   claim every node, place in a.census.places {

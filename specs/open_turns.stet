@@ -4,13 +4,13 @@
 // against these definitions.
 
 // The exit that a token takes: the first open one at or after the rotor, going round.
-internal spec fn next_exit(is_open: [Bool], rotor: Int) -> Int {
+pub spec fn next_exit(is_open: [Bool], rotor: Int) -> Int {
   later = open_from(is_open, rotor)
   if later < is_open.size { later } else { open_from(is_open, 0) }
 }
 
 // The first open exit at or after a position, or the number of exits if there's none.
-internal spec fn open_from(is_open: [Bool], start: Int) -> Int {
+pub spec fn open_from(is_open: [Bool], start: Int) -> Int {
   decreases is_open.size - start
   claim 0 <= result <= is_open.size and (result == is_open.size or is_open[result])
   claim if 0 <= start <= is_open.size {
@@ -22,7 +22,7 @@ internal spec fn open_from(is_open: [Bool], start: Int) -> Int {
 }
 
 // Where a rotor points after `count` more tokens have left. Each leaves it just past its own exit.
-internal spec fn turned(is_open: [Bool], rotor: Int, count: Int) -> Int {
+pub spec fn turned(is_open: [Bool], rotor: Int, count: Int) -> Int {
   if count <= 0 { return rotor }
 
   past = next_exit(is_open, turned(is_open, rotor, count - 1)) + 1
@@ -30,7 +30,7 @@ internal spec fn turned(is_open: [Bool], rotor: Int, count: Int) -> Int {
 }
 
 // How many of the next `count` tokens take the exit at one position.
-internal spec fn taken(is_open: [Bool], rotor: Int, count: Int, exit: Int) -> Int {
+pub spec fn taken(is_open: [Bool], rotor: Int, count: Int, exit: Int) -> Int {
   claim 0 <= result <= max(count, 0)
 
   // No token takes a closed exit.
