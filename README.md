@@ -1,13 +1,26 @@
 # rotors
-A Stet package that routes tokens through any network by having each node use its exits in turn.
-Traffic spreads as it would in a random walk, but with no randomness and very little noise. On a
-grid, tokens from one source grow a patterned cluster that's almost a perfect disk.
+This is a Stet package that routes tokens through any network by having each node use its exits in
+turn. Traffic spreads as it would in a random walk, but with no randomness and very little noise. Use it
+to spread tokens evenly over a network, or to grow a patterned cluster on a grid, where tokens from one
+source settle in an almost perfect disk.
 
-Add it to a program with `stet add PATH_TO_THIS_FOLDER local/rotors`.
+## Getting started
+You describe a network, release tokens on it, run them until they stop, and read the counts.
 
-## A network
-A node either passes tokens on, lets a number of them settle and passes on the rest, or absorbs them
-all. Nodes are numbered from 0, and any of them can be a source.
+Each node has a list of *exits*, and a *rotor* that points at the one to use next. Its *role* says what
+it does with a token: it passes tokens on, or it's a *place* that lets a number of them settle and
+passes on the rest, or it's a *sink* that absorbs them all. Nodes are numbered from 0, and any of them
+can be a source.
+
+Make a program, and add the package to it:
+
+```sh
+stet new walkers tool empty
+cd walkers
+stet add PATH_TO_THIS_FOLDER local/rotors
+```
+
+Put this in src/main.stet, and run it with `stet run src/main.stet`:
 
 ```stet
 import local/rotors { Network, Node, Router }
@@ -22,11 +35,67 @@ fn main() {
 
   router.release(0, 1000)
   router.run()
-  Console.print("{router.settled()} settled, {router.absorbed()} absorbed")  // 10 and 495
-  Console.print("{router.traffic(0, 1)} went from 0 to 1")  // 990
-  for trap in router.trapped() { Console.print("{trap.count} trapped at {trap.node}") }  // 495 at 3
+  Console.print("{router.settled()} settled, {router.absorbed()} absorbed")
+  Console.print("{router.traffic(0, 1)} went from 0 to 1")
+  for trap in router.trapped() { Console.print("{trap.count} trapped at {trap.node}") }
 }
 ```
+```text
+10 settled, 495 absorbed
+990 went from 0 to 1
+495 trapped at 3
+```
+
+A token is *resting* once it has settled or been absorbed, and *moving* until then. A moving token that
+has no path to a sink or to a place with room is *trapped*, like those in this dead end.
+
+## A Router's calls
+| Call | What it does |
+|-|-|
+| `release(node, count)` | Puts new tokens on a node. Those that can rest there do so at once. |
+| `step(node)`, `send(node, count)` | Moves one token, or a batch, along one link. |
+| `launch(node)` | Releases one token, moves it to the end, and says how and where it ended. |
+| `run(pace)` | Moves every token until it rests or is trapped. |
+| `run_for(limit, pace)` | The same, but it stops after `limit` moves. It returns a `Progress`, with `moves` and `is_finished`. |
+| `change(list)` | Closes and reopens links, adds exits and sets roles. |
+| `network().exits(node)`, `network().role(node)` | A node's present exits, closed ones included, and its role. |
+| `is_open(node, exit)` | Whether the exit at that position is open. |
+| `released()`, `settled()`, `absorbed()`, `moving()` | The totals. Trapped tokens count as moving. |
+| `arrivals(node)`, `departures(node)`, `resting_at(node)`, `moving_at(node)` | A node's counts, over the router's whole life. A release counts as an arrival. |
+| `traffic(from, to)` | How many tokens have gone from one node to another by any exit, in the router's whole life. It looks at all of the first one's exits. |
+| `exit_traffic(node, exit)` | How many have taken the exit at that position. Use it to read every link of a hub. |
+| `rotor(node)` | Where a node's rotor points. The next token takes the first open exit from there on. |
+| `fill_order()` | The full places, in the order in which they filled. |
+| `trapped()` | Where there are tokens that can't reach a resting place as the network now stands, and how many. |
+
+## Paces
+A run has three paces. They differ only in speed and in the *fill order*, which is the order in which
+places became full. These times are for one core.
+
+| Pace | A cluster of 100,000 | A cluster of a million | 10^12 tokens off a 101 by 101 grid | Fill order |
+|-|-|-|-|-|
+| `:singly` | 8 s | | | As single tokens filled them |
+| `:in_batches`, the default | 12 s | | 5 s | As the batches filled them |
+| `:in_one_leap` | 0.3 s | 20 s, 220 MB | 0.04 s | None, so `fill_order` fails |
+
+On a network with no cycle, batches and a leap take time about in proportion to its nodes and links,
+however they're numbered. A million nodes take well under a second.
+
+A leap estimates how many tokens each node will send, and corrects that to the exact answer. It takes
+about as long from a thin spread of tokens, or from a run that was stopped, as from one pile. It works
+over the whole network, so batches are faster for a small cluster on a much larger lattice. It needs
+open links that go both ways equally often, as a lattice's usually do, so close a wall in both
+directions. On other networks it may run in batches, but don't count on a fill order.
+
+## Pockets
+A *pocket* is a group of nodes that all lead to each other by open exits, with no way out and no sink.
+A dead end is one, and so is a whole grid whose edge bounces or wraps round. A token that enters a
+pocket either settles there or is trapped. A pocket is *overfilled* if it has too little room for the
+tokens that come to it.
+
+In a run at any pace, tokens that come to a pocket wait there until all have come. The run then shares
+out the pocket's room, and the tokens that get none stay where they came in. If the fill order has to be
+that of each token going all the way in its turn, use `launch`.
 
 ## A lattice
 A lattice has one, two or three dimensions, and its edge absorbs tokens, bounces them or wraps round.
@@ -52,7 +121,8 @@ fn main() {
 }
 ```
 
-The demo draws a larger cluster in cluster.bmp: `stet build demo/main.stet -o tmp/demo && tmp/demo`.
+To draw a larger cluster in cluster.bmp, run the demo from this folder, with
+`stet build demo/main.stet -o tmp/demo && tmp/demo`.
 
 ## Stopping a run
 `run_for(limit, pace)` is a run that makes at most `limit` moves. A move is one token going along one
@@ -161,47 +231,8 @@ o o o o o o o o o o o o|o o . . . . . . .
 . . . . . . . . . o o o . . . . . . . . .
 ```
 
-## A Router's calls
-| Call | What it does |
-|-|-|
-| `release(node, count)` | Puts new tokens on a node. Those that can rest there do so at once. |
-| `step(node)`, `send(node, count)` | Moves one token, or a batch, along one link. |
-| `launch(node)` | Releases one token, moves it to the end, and says how and where it ended. |
-| `run(pace)` | Moves every token until it rests or is trapped. |
-| `run_for(limit, pace)` | The same, but it stops after `limit` moves. It returns a `Progress`, with `moves` and `is_finished`. |
-| `change(list)` | Closes and reopens links, adds exits and sets roles. |
-| `network().exits(node)`, `network().role(node)` | A node's present exits, closed ones included, and its role. |
-| `is_open(node, exit)` | Whether the exit at that position is open. |
-| `released()`, `settled()`, `absorbed()`, `moving()` | The totals. Trapped tokens count as moving. |
-| `arrivals(node)`, `departures(node)`, `resting_at(node)`, `moving_at(node)` | A node's counts, over the router's whole life. A release counts as an arrival. |
-| `traffic(from, to)` | How many tokens have gone from one node to another. It looks at all of the first one's exits. |
-| `exit_traffic(node, exit)` | How many have taken the exit at that position. Use it to read every link of a hub. |
-| `rotor(node)` | Where a node's rotor points. The next token takes the first open exit from there on. |
-| `fill_order()` | The full places, in the order in which they filled. |
-| `trapped()` | Where there are tokens that can't reach a resting place as the network now stands, and how many. |
-
-A run has three paces. They differ only in speed and in the fill order. These times are for one core.
-
-| Pace | A cluster of 100,000 | A cluster of a million | 10^12 tokens off a 101 by 101 grid | Fill order |
-|-|-|-|-|-|
-| `:singly` | 8 s | | | As single tokens filled them |
-| `:in_batches`, the default | 12 s | | 5 s | As the batches filled them |
-| `:in_one_leap` | 0.3 s | 20 s, 220 MB | 0.04 s | None, so `fill_order` fails |
-
-At any pace, tokens that come to a group of nodes with no way out and no sink wait there until all
-have come. If the fill order has to be that of each token going all the way in its turn, use `launch`.
-
-On a network with no cycle, batches and a leap take time about in proportion to its nodes and links,
-however they're numbered. A million nodes take well under a second.
-
-A leap estimates how many tokens each node will send, and corrects that to the exact answer. It takes
-about as long from a thin spread of tokens, or from a run that was stopped, as from one pile. It works
-over the whole network, so batches are faster for a small cluster on a much larger lattice. It needs
-open links that go both ways equally often, as a lattice's usually do, so close a wall in both
-directions. On other networks it may run in batches, but don't count on a fill order.
-
 ## Limits
-- At most 10^18 tokens can be released, or can leave one node, in a router's whole life. A call fails
+- At most 10^18 tokens (`max_count`) can be released, or can leave one node, in a router's whole life. A call fails
   before it passes that.
 - A network that keeps sending tokens back can take very many moves. `run` and `launch` have no limit
   on those, so use `run_for` if you can't wait.
@@ -209,8 +240,7 @@ directions. On other networks it may run in batches, but don't count on a fill o
   that all lead to each other, as on a one-way ring, the time can still depend on how they're numbered.
 - `run_for`'s limit is from 0 to 10^18 moves, and any other is refused with `BadLimit`. Stopping can alter
   the order in which places fill.
-- Launches and a run can leave different traffic and rotors in an overfilled pocket, which is a group
-  of nodes with no way out, no sink and too little room for the tokens that come to it.
+- Launches and a run can leave different traffic and rotors in an overfilled pocket.
 - A run that's stopped in an overfilled pocket remembers which tokens were given its room. After a
   release, a launch, a move by hand or a change, anywhere in the network, the next run shares out the
   room afresh. It can then leave other traffic, rotors and trapped tokens there, and if that happens at
@@ -221,7 +251,7 @@ directions. On other networks it may run in batches, but don't count on a fill o
 ## What's proved
 These hold after any series of calls and changes, at any pace.
 
-Counts
+### Counts
 - Settled, absorbed and moving tokens add up to those released, and each total is the sum of the
   nodes' own counts.
 - A node's rotor, its traffic and its neighbors' arrivals are just what using its open exits in turn
@@ -231,14 +261,14 @@ Counts
 - A `release`, a `step` or a `send` that fails changes nothing, a valid one isn't refused, and none
   of them overflows or panics.
 
-Changes
+### Changes
 - A list is refused just when one of its changes is wrong in its turn. The error has the index of the
   first such change, and nothing is changed.
 - Otherwise each node's role, exits and closed exits, and the fill order, are what making the changes
   in turn gives.
 - Every token stays at its node, and no rotor, arrivals, departures or traffic is altered.
 
-Trapped tokens
+### Trapped tokens
 - `trapped()` lists just the moving tokens that have no open path to a sink or to a place with room,
   in order of their nodes. Only a change can lower the number of tokens moving at such nodes.
 - A `run` that succeeds leaves only trapped tokens moving. It fails only if a node's departures and
@@ -247,7 +277,7 @@ Trapped tokens
   That token has settled, been absorbed or is trapped, as and where the outcome says. A launch fails
   only on a node that doesn't exist, or at one of the limits of 10^18.
 
-Runs with a limit
+### Runs with a limit
 - `run_for` never makes more moves than its limit, even if it fails, and the number that it reports is
   just what it added to the nodes' departures.
 - If it says that it has finished, only trapped tokens are moving. If it says that it hasn't, it has
@@ -256,7 +286,7 @@ Runs with a limit
   if some node would pass 10^18 departures by sending as many of its moving tokens as the limit still
   allows.
 
-The order of moves (proved.stet)
+### The order of moves (proved.stet)
 - Take two routers that were built with the same network, or are copies of one router, and have since
   had the same releases and no change. Once every token is resting or trapped, they have the same
   totals, and as many tokens resting at each node.
@@ -265,13 +295,13 @@ The order of moves (proved.stet)
   overfilled pocket they really can differ (see Limits).
 - Both hold even if runs were cut short on the way.
 
-The fill order
+### The fill order
 - It has each full place once, and nothing else.
 - A place that fills later is listed later. That's proved from one call to the next, and the order
   within one `send` or run is only tested.
 - Only a run `:in_one_leap` can lose the order.
 
-Networks and lattices
+### Networks and lattices
 - `Network.new` refuses just the networks that are invalid or too large, and keeps the exits, roles
   and rotors that it was given.
 - `Lattice.new` refuses just the bad sizes, and `node` and `point` undo each other.
@@ -279,6 +309,7 @@ Networks and lattices
   to the point that it names, or off the edge to where that kind of edge says. That's proved for the
   functions that this package's own programs pass to `network`, and only tested for others.
 
+### What the proofs leave out
 Apart from those on `release`, `step` and `send`, the proofs are about calls that return. They don't
 show that:
 - A `run`, a `run_for` or a `launch` ends.
@@ -291,19 +322,21 @@ tokens round a cycle or stopped short. What's proved is that an answer which pas
 the rules above.
 
 ## What's only tested
-The first eight are compared with a slow, plain model (tests/model.tests), on generated networks and
-series of calls.
+These are compared with a slow, plain model (tests/model.tests), on generated networks and series of
+calls:
 - A `run` and a `launch` end, even when tokens are trapped.
 - They move no token from a node that has no open path to a sink, or to a place with room above 0,
   full or not.
-- Where trapped tokens are left, and the traffic and rotors at the nodes from which none can rest.
-  They're the same at every pace.
-- The order of the places that fill during one `send` or `run`.
+- Trapped tokens are left at the right nodes, and the traffic and rotors are right at the nodes from
+  which none can rest. They're the same at every pace.
+- The places that fill during one `send` or `run` are listed in the right order.
 - A leap finds an answer that passes its checks.
-- The reason that's given for refusing a change.
+- A change that's refused is given the right reason.
 - A run that can end within its limit does just what `run` does, and any other makes only moves that
   `run` would have made in place of that one call.
-- It says that it has finished just when a further run would have no move to make.
+- A run says that it has finished just when a further run would have no move to make.
+
+These have tests of their own:
 - A run that's only stopped and carried on makes as many moves as an unbroken one, and ends alike even
   where tokens are trapped.
 - Routers that have the same calls and changes at different paces have the same counts throughout, even

@@ -1,4 +1,5 @@
-// A slow and plain router, written from SPEC.md and NOTES.md, and small networks to try it on.
+// A slow and plain router, written from SPEC.md, README.md and NOTES.md, and small networks to try
+// it on.
 
 import rotors { Change, ChangeError, Network, Node, Outcome, Refusal, Role, Router, Trapped }
 
