@@ -353,3 +353,35 @@ These have tests of their own:
 - Clusters are round, and spreads are even.
 - Networks of a million nodes, and a cluster of 100,000, run and are changed correctly, and 10,000
   changes take about as long as building (test/large.stet).
+
+## Finding the code
+Start with rotors.stet, which has the `Router` and the claims on its calls. Then read ledger.stet, which
+holds the state that every way of moving goes through, and moves.stet. NOTES.md has the rules that must
+always hold, and the finer ones that this page leaves out.
+
+The code that runs is all at the top of the folder, along with the claims that are made about it.
+
+| Files | What they do |
+|-|-|
+| rotors.stet, lattice.stet | These are the two modules that users import. |
+| network.stet, rotor.stet, census.stet, ledger.stet | They hold the network and its tokens, and make each move. |
+| moves.stet, budget.stet | They move tokens at each pace, within a run's limit. |
+| schedule.stet, groups.stet | They decide the order in which nodes send batches. |
+| leap.stet, estimate.stet, meter.stet | They plan a leap. |
+| traps.stet, reach.stet, inlets.stet | They find the pockets and the trapped tokens. |
+| changes.stet, wiring.stet, switch.stet | They change the network, and keep the counts from before a change. |
+
+The rest is there to check that code, or to show it off.
+
+| Where | What's there |
+|-|-|
+| specs/ | These plain definitions say what a launch, a change and a closed exit have to do. Claims measure the code against them, so keep the two apart. |
+| proofs/ | These are the arguments that the claims need. Stet keeps the results of long searches in proofs/found/. |
+| proved.stet | It has the laws that compare two routers. Stet needs it to be at the top. |
+| NAME.tests | Each tests the module NAME.stet from the inside. |
+| tests/ | These tests use the package as a user would. The slow model is in model.tests, and what they share is in helpers.tests. |
+| test/ | These scripts are built as programs, to run and time networks of real size. Stet looks for scripts in a folder of this name. |
+| demo/ | This program draws a cluster. |
+
+`stet test` runs all of the .tests files, `stet test --scripts` runs the scripts too, and `stet prove`
+proves the claims.
