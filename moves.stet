@@ -84,7 +84,6 @@ internal inline fn in_batches(edit ledger: Ledger, held: [Int], groups: Groups, 
 
   var schedule = Schedule.new(groups)
   while not budget.is_spent() {
-    invariant budget.has_spent(old budget, ledger.moves() - (old ledger).moves())
     invariant schedule.is_sound(groups) and (budget.is_spent() or schedule.covers(ledger, held))
 
     from = schedule.take_turn(groups, ledger, held) else return

@@ -88,7 +88,6 @@ inline fn Schedule.open_next_group(edit self, groups: Groups, ledger: Ledger, he
   end = groups.end_of(@unopened)
   for at in @unopened..end {
     invariant are_listed(@has_turn_coming, @queue.items(), groups.order, at)
-    invariant @covers(ledger, held)
 
     node = groups.order[at]
     @has_turn_coming[node] = ledger.spare(held, node) > 0

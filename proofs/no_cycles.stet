@@ -150,6 +150,7 @@ proof fn leaders_feed_each_other(race: Race, released_at: [Int]) {
     )
   }
 
+  // So the leaders together feed each other at most their leads, less one for each that strays.
   sum_le(nodes, from => race.fed_by(from) + Int(race.strays(from)), from => race.lead(from))
 
   // The two totals are of the same tokens, so that leaves none to stray.
